@@ -1,0 +1,16 @@
+# Notes
+
+## Open questions about the spec
+- **What is a "pairing" when a guest promised two things?** We take it as a parcel and the people who sent it. If Ann promised two books and two came, both are certainly hers, though nobody knows which is which.
+- **What counts as "explained"?** A parcel that's paired with a promise. A promise pays for one parcel, so a gift that came in two boxes is listed as one parcel.
+- **Does a card need deducing?** No. The names on a card are taken as given, and the rule on certainty is about every other name.
+- **Which question is "most useful"?** The one whose least helpful answer adds the most gifts to the thank-you list. A tie goes to the one that leaves the fewest pairings open, and then to the guest who's listed first.
+- **When does a mailing week start?** On the date that's written, and it lasts seven days. A parcel that arrived on that first day may be paired with it.
+
+## Rules that must always hold
+1. Nobody is named as a certain sender on a guess: ruling out that pairing has to leave fewer gifts explained.
+2. No parcel is paired with a promise mailed after it arrived, not even as a possibility.
+3. Everyone who shared in a group gift appears exactly once in its thanks.
+4. If elimination can name the senders, they're named, and a pairing that's still possible is never hidden.
+5. Every parcel is in the report exactly once, and a promised gift that may not have come is never left out.
+6. The question asked is the most useful one, and its answer settles at least as much as the report says.
