@@ -1,0 +1,19 @@
+// Helpers that make parcels and promises for the tests.
+import time { Date }
+import ./gifts { Mailing, Parcel, Promise }
+
+pub fn january(day: Int) -> Date { Date.of(2027, 1, day) else panic("that's a day in January") }
+
+pub fn mailed_between(first: Int, last: Int) -> Mailing {
+  Mailing { first: january(first), last: january(last) }
+}
+
+// An empty category is an unknown one.
+pub fn parcel_of(category: Str, take card: List<Text> = []) -> Parcel {
+  categories: List<Text> = if category.is_empty() { [] } else { [category] }
+  Parcel { row: 2, gift: "gift", arrived: january(10), categories, card }
+}
+
+pub fn promise_of(category: Str, take senders: List<Text>) -> Promise {
+  Promise { senders, category: if category.is_empty() { none } else { category } }
+}
