@@ -17,3 +17,21 @@ pub fn parcel_of(category: Str, take card: List<Text> = []) -> Parcel {
 pub fn promise_of(category: Str, take senders: List<Text>) -> Promise {
   Promise { senders, category: if category.is_empty() { none } else { category } }
 }
+
+// Lists every way to give each parcel one of its options or nothing, using no promise twice.
+pub fn every_matching(options: [List<Int>]) -> List<List<Int?>> {
+  var matchings: List<List<Int?>> = [[]]
+  for promises in options {
+    var longer = List<List<Int?>>()
+    for matching in matchings {
+      longer.push(matching + [none])
+      for promise in promises {
+        if not matching.has(promise) { longer.push(matching + [promise]) }
+      }
+    }
+
+    matchings = longer
+  }
+
+  matchings
+}
