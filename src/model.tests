@@ -1,0 +1,101 @@
+// A slow model of the rules, which tries every explanation, and small showers to try it on.
+import random
+import ./gifts { Lists, Parcel, Promise }
+import ./samples { every_matching, january, mailed_between }
+
+fn maybe(edit rng: random.Rng, words: [Str]) -> Text? { try words.get(rng.below(words.size * 2)) }
+
+fn some_of(edit rng: random.Rng, words: [Str], one_in: Int) -> List<Text> {
+  var chosen = List<Text>()
+  for word in words {
+    if rng.below(one_in) == 0 { chosen.push(word) }
+  }
+
+  chosen
+}
+
+// It has few guests, categories and days, so that they often clash or tie.
+pub fn small_shower(seed: u64) -> Lists {
+  var rng = random.new(seed), parcels = List<Parcel>(), promises = List<Promise>()
+  guests = ["Ann", "Bob", "Cy", "Di", "Ed"]
+  for at in 0..rng.below(7) {
+    card = some_of(edit rng, ["Ann", "Bob", "Cy", "Di", "Tim"], 12)
+    parcels.push(Parcel {
+      row: at + 2,
+      gift: "gift {at}",
+      arrived: january(5 + rng.below(6)),
+      categories: some_of(edit rng, ["book", "toy", "bib"], 3),
+      shop: maybe(edit rng, ["Etsy", "Target"]),
+      postmark: if rng.below(5) == 0 { january(1 + rng.below(5)) } else { none },
+      not_from: some_of(edit rng, guests, 15).filter(name => not card.has(name)),
+      card,
+    })
+  }
+
+  for _ in 0..rng.below(7) {
+    var senders = some_of(edit rng, guests, 10)
+    senders.push_unique(guests[rng.below(5)])
+    first = 1 + rng.below(10)
+    promises.push(Promise {
+      senders: senders.sorted(),
+      category: maybe(edit rng, ["book", "toy", "bib"]),
+      shop: maybe(edit rng, ["Etsy", "Target"]),
+      mailed: if rng.below(2) == 0 { mailed_between(first, first + 6) } else { none },
+    })
+  }
+
+  Lists(parcels, promises)
+}
+
+fn clashes(parcel: Parcel, promise: Promise, promises: [Promise]) -> Bool {
+  if promise.mailed is some(days) {
+    if days.first > parcel.arrived { return true }
+    if parcel.postmark is some(day) and not days.first.through(days.last).has(day) { return true }
+  }
+
+  if promise.category is some(said) and parcel.categories.size > 0 {
+    if parcel.categories.all(category => category != said) { return true }
+  }
+
+  if promise.shop is some(said) and parcel.shop is some(shop) and said != shop { return true }
+  if promise.senders.any(name => parcel.not_from.has(name)) { return true }
+
+  guests_on_card = parcel.card.filter(name => promises.any(each => each.senders.has(name)))
+  if parcel.card.size > 0 and guests_on_card.size == 0 { return true }
+  guests_on_card.any(name => not promise.senders.has(name))
+}
+
+fn fitting(parcel: Parcel, promises: [Promise]) -> List<Int> {
+  List
+    .filled_by(promises.size, index => index)
+    .filter(index => not clashes(parcel, promises[index], promises))
+}
+
+pub fn explanations(lists: Lists) -> List<List<Int?>> {
+  every_matching(lists.parcels.map(parcel => fitting(parcel, lists.promises)))
+}
+
+pub fn explained(explanation: [Int?]) -> Int { explanation.count(promise => promise is not none) }
+
+// These explain the most parcels, and then the most of those whose cards leave no doubt.
+pub fn best_explanations(lists: Lists) -> List<List<Int?>> {
+  signed = List.filled_by(lists.parcels.size, at => at).filter(at => {
+    parcel = lists.parcels[at]
+    fitting(parcel, lists.promises)
+      .all(index => Set.of(parcel.card).has_all(Set.of(lists.promises[index].senders)))
+  })
+
+  ranked = explanations(lists)
+    .map(each => ((explained(each), signed.count(at => each[at] is not none)), copy each))
+  top = ranked.map(pair => pair.0).max()
+  ranked.filter(pair => pair.0 == top).map(pair => copy pair.1)
+}
+
+// Returns each different answer to who sent a parcel, as sorted names. An empty one is a stranger.
+pub fn answers(lists: Lists, best: [List<Int?>], at: Int) -> List<List<Text>> {
+  Set.of(best.map(explanation => {
+    var names = Set.of(lists.parcels[at].card)
+    if explanation[at] is some(index) { names.extend(lists.promises[index].senders) }
+    names.keys().sorted()
+  })).keys()
+}
