@@ -1,5 +1,6 @@
 // Decides, for each parcel, whether its senders are known.
-import ./gifts { Lists, Parcel, Promise }
+import ./cover
+import ./gifts { Lists, Parcel, Promise, is_mailed_too_late }
 import ./matching { Leeway, Puzzle }
 
 pub type Verdict =
@@ -24,6 +25,8 @@ fn verdict_on(
   possible: [Int],
   may_be_unexplained: Bool,
 ) -> Verdict {
+  claim if result is :deduced(index) { possible.has(index) }
+
   if possible.all(index => card_names_everyone(parcel, promises[index])) {
     return if parcel.card.is_empty() { :mystery } else { :on_card }
   }
@@ -40,6 +43,17 @@ pub fn weigh(
   take options: List<List<Int>>,
   hint: [Int?] = [],
 ) -> Findings {
+  claim result.verdicts.size == parcels.size and result.leeway.possible.size == (old options).size
+  claim every at, possible in result.leeway.possible {
+    every index in possible { (old options)[at].has(index) }
+  }
+
+  claim every at, verdict in result.verdicts {
+    if verdict is :deduced(index) {
+      at < result.leeway.possible.size and result.leeway.possible[at].has(index)
+    }
+  }
+
   // Once Ann's book has come with her card, her promise can't explain a second book. A card that
   // may be one member's signature on a group gift doesn't go first, since the rest of the group
   // would then be named on a guess.
@@ -57,7 +71,108 @@ pub fn weigh(
   Findings { explanation: best.promise_of, leeway, verdicts }
 }
 
-pub fn deduce(lists: Lists) -> Findings { weigh(lists.parcels, lists.promises, lists.options()) }
+// An explanation gives each parcel a promise that it fits, or none, and uses no promise twice.
+spec fn is_explanation(lists: Lists, pairs: [Int?]) -> Bool {
+  pairs.size == lists.parcels.size
+    and cover.uses_no_promise_twice(pairs)
+    and every at in 0..pairs.size {
+      if pairs[at] is some(index) {
+        0 <= index < lists.promises.size and lists.fits(lists.parcels[at], lists.promises[index])
+      }
+    }
+}
+
+spec fn is_from(promises: [Promise], promise: Int?, senders: [Text]) -> Bool {
+  promise is some(index) and 0 <= index < promises.size and promises[index].senders == senders
+}
+
+// Ruling out that these senders sent the parcel at `at` leaves fewer than `count` explained.
+spec fn is_certain(lists: Lists, at: Int, senders: [Text], count: Int) -> Bool {
+  every other: List<Int?> {
+    if is_explanation(lists, other)
+        and not is_from(lists.promises, other.get(at) else none, senders) {
+      cover.pair_count(other) < count
+    }
+  }
+}
+
+fn confirms_certainty(
+  lists: Lists,
+  options: [List<Int>],
+  found: [Int?],
+  at: Int,
+  senders: [Text],
+) -> Bool {
+  proved require lists.are_options(options) and 0 <= at < options.size
+  claim if result { is_certain(lists, at, senders, cover.pair_count(found)) }
+
+  var others = copy options
+  others[at].retain(index => lists.promises[index].senders != senders)
+  puzzle = Puzzle {
+    options: others,
+    goes_first: List.filled(options.size, false),
+    promise_count: lists.promises.size,
+  }
+
+  prove every other: List<Int?> {
+    if is_explanation(lists, other)
+        and not is_from(lists.promises, other.get(at) else none, senders) {
+      cover.is_matching(puzzle.options, other)
+    }
+  }
+
+  cover.always_has_fewer_than(puzzle, matching.pair_count(found), found)
+}
+
+// The search isn't proved, so this confirms each of its certain answers, and panics at a wrong one.
+pub fn deduce(lists: Lists) -> Findings {
+  claim result.verdicts.size == lists.parcels.size and is_explanation(lists, result.explanation)
+  claim every at, verdict in result.verdicts {
+    if verdict is :deduced(index) {
+      is_certain(lists, at, lists.promises[index].senders, cover.pair_count(result.explanation))
+    }
+  }
+
+  // No parcel is paired with a promise that was mailed after it arrived, for certain or possibly.
+  claim every at, verdict in result.verdicts {
+    if verdict is :deduced(index) {
+      not is_mailed_too_late(lists.promises[index], lists.parcels[at])
+    }
+  }
+
+  claim every at, possible in result.leeway.possible {
+    every index in possible {
+      not is_mailed_too_late(lists.promises[index], lists.parcels[at])
+    }
+  }
+
+  options = lists.options()
+  findings = weigh(lists.parcels, lists.promises, options)
+  if not cover.confirms_matching(options, findings.explanation) {
+    panic("the search returns a matching")
+  }
+
+  for at, verdict in findings.verdicts {
+    invariant every done in 0..at {
+      if findings.verdicts[done] is :deduced(index) {
+        is_certain(
+          lists,
+          done,
+          lists.promises[index].senders,
+          cover.pair_count(findings.explanation),
+        )
+      }
+    }
+
+    :deduced(index) = verdict else continue
+    senders = lists.promises[index].senders
+    if not confirms_certainty(lists, options, findings.explanation, at, senders) {
+      panic("a sender who's in every best matching has a cover to show for it")
+    }
+  }
+
+  findings
+}
 
 // Returns the names of both lists, each of them once.
 fn each_once(card: [Text], senders: [Text]) -> List<Text> {

@@ -77,14 +77,17 @@ pub fn Lists.fits(self, parcel: Parcel, promise: Promise) -> Bool {
     and @names_agree(parcel, promise)
 }
 
-// Returns, for each parcel, the positions of the promises that it fits.
-pub fn Lists.options(self) -> List<List<Int>> {
-  claim result.size == @parcels.size
-  claim every at, parcel in @parcels {
+pub spec fn Lists.are_options(self, options: [List<Int>]) -> Bool {
+  options.size == @parcels.size and every at, parcel in @parcels {
     every index: Int {
-      result[at].has(index) == (0 <= index < @promises.size and @fits(parcel, @promises[index]))
+      options[at].has(index) == (0 <= index < @promises.size and @fits(parcel, @promises[index]))
     }
   }
+}
+
+// Returns, for each parcel, the positions of the promises that it fits.
+pub fn Lists.options(self) -> List<List<Int>> {
+  claim @are_options(result)
 
   @parcels.map(parcel => @options_for(parcel))
 }

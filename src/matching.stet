@@ -99,6 +99,11 @@ pub fn Puzzle.best_matching(self, hint: [Int?] = []) -> Matching {
 // parcel's in exchange. The other two, one for each round, let a parcel give up its promise so that
 // an unpaired parcel of the same round gets one.
 pub fn Puzzle.leeway(self, best: Matching) -> Leeway {
+  claim result.possible.size == @options.size
+  claim every parcel, possible in result.possible {
+    every promise in possible { @options[parcel].has(promise) }
+  }
+
   count = @options.size
   unused = count
   holder_of = best.parcel_of.map(holder => holder else unused)
