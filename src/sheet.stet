@@ -1,0 +1,114 @@
+// Reads a CSV file that people keep by hand or in a spreadsheet.
+import csv
+import printf
+import unicode
+
+// `row` is the number that a spreadsheet shows.
+pub data Mistake { row: Size, message: Text }
+
+pub data Columns { required: List<Text>, optional: List<Text> }
+
+pub type Row { pub readonly number: Size, cells: Map<Text, Text> }
+
+// People write these where they could have left a cell blank.
+const words_for_blank: List<Text> = ["", "?", "-", "n/a", "none", "no card", "unknown"]
+
+const item_separators = ascii_set(";\n")
+
+// Puts the text on one line, with single spaces, and makes it safe to print.
+fn tidy(text: Str) -> Text {
+  var spaced = ""
+  for char in text.chars {
+    spaced.push_char(if char.is_space() { ' ' } else { char })
+  }
+
+  printf.replace_control_chars(spaced.words().list().join(" "))
+}
+
+fn says_something(text: Str) -> Bool { not words_for_blank.has(text.lower_ascii()) }
+
+pub fn Row.mistake(self, take message: Text) -> Mistake { Mistake { row: @number, message } }
+
+// Returns the cell's text as it's written, which is empty if the column is missing.
+pub fn Row.text(self, column: Str) -> Text { tidy(@cells.get(column) else "") }
+
+// Returns the items in a cell, which has a semicolon or a line break between them.
+pub fn Row.items(self, column: Str) -> List<Text> {
+  cell = @cells.get(column) else return []
+  cell.split_in(item_separators).map(item => tidy(item)).filter(item => says_something(item))
+}
+
+// Returns the cell's only item, or none if it's blank.
+pub fn Row.item(self, column: Str) -> Text? {
+  items = @items(column)
+  if items.size > 1 {
+    fail @mistake("\"{column}\" takes one value, but has {items.size}")
+  }
+
+  try items.first()
+}
+
+// A misspelled column would lose its clues and change the answers, so an unknown one is refused.
+fn read_header(cells: [Text], row: Size, columns: Columns) -> List<Text> {
+  names = cells.map(cell => unicode.name_key(tidy(cell)))
+  known = columns.required + columns.optional
+  for at, name in names {
+    if name.is_empty() { continue }
+    if not known.has(name) {
+      message = "there's no column called \"{name}\". The columns are: {known.join(", ")}"
+      fail Mistake { row, message }
+    }
+
+    if names[..at].has(name) {
+      fail Mistake { row, message: "two columns are called \"{name}\"" }
+    }
+  }
+
+  if columns.required.first_where(name => not names.has(name)) is some(name) {
+    fail Mistake { row, message: "the column \"{name}\" is missing" }
+  }
+
+  names
+}
+
+fn read_row(cells: [Text], number: Size, header: [Text]) -> Row {
+  var row = Row { number, cells: Map() }
+  for at, cell in cells {
+    if header.get(at) is some(name) and not name.is_empty() {
+      row.cells[name] = cell
+    } else if not tidy(cell).is_empty() {
+      fail row.mistake(
+        "\"{tidy(cell)}\" is under no heading. Put quotes around a cell that has a comma"
+      )
+    }
+  }
+
+  row
+}
+
+// Returns the rows below the header, apart from the blank ones.
+pub fn read(text: Str, columns: Columns) -> List<Row> fails Mistake {
+  // Only the header decides on the separator, since other cells may have semicolons between names.
+  separator = csv.guess_separator(text.lines().first_where(line => not line.is_blank()) else "")
+  var reader = csv.reader(text, separator), header: List<Text>? = none, rows = List<Row>()
+  loop {
+    has_row = reader.next() catch e {
+      fail Mistake { row: reader.row_number, message: "{e.kind.message()}" }
+    }
+
+    if not has_row { break }
+    if reader.row.all(cell => tidy(cell).is_empty()) { continue }
+
+    if header is some(names) {
+      rows.push(read_row(reader.row, reader.row_number, names))
+    } else {
+      header = read_header(reader.row, reader.row_number, columns)
+    }
+  }
+
+  if header is none {
+    fail Mistake { row: 1, message: "the first row has to name the columns, but the file is empty" }
+  }
+
+  rows
+}

@@ -1,0 +1,46 @@
+fn rows_of(text: Str) -> List<Row> {
+  read(text, Columns { required: ["from"], optional: ["shop"] })
+}
+
+fn complaint(text: Str) -> Text {
+  _ = rows_of(text) catch e { return "{e.row}: {e.message}" }
+  "none"
+}
+
+test "it reads what spreadsheets write" {
+  for text in [
+    "from,shop\nAnn; Bob,Etsy",
+    "\u{feff}Shop , FROM,,\r\nEtsy,\"Ann\r\nBob\",,\r\n,,,\r\n",
+    "from;shop\n\"Ann;Bob;\";Etsy\n",
+    "from\tshop\nAnn;Bob\t Etsy\u{a0}\n",
+  ] {
+    [row] = rows_of(text) else panic("there's one row")
+    expect row.items("from") == ["Ann", "Bob"] and row.item("shop") == "Etsy"
+  }
+}
+
+test "rows are numbered as in a spreadsheet" {
+  expect rows_of("from\n\"Ann\nBob\"\n\nCy;Di\n").map(row => row.number) == [2, 4]
+}
+
+test "a cell may be blank, left off or marked as unknown" {
+  rows = rows_of("from,shop\nAnn,\nAnn\nAnn,?\nAnn,Unknown\n")
+  expect rows.size == 4
+  for row in rows { expect row.item("shop") is none }
+}
+
+test "a cell can't send control codes to the terminal" {
+  expect rows_of("from\nAnn  \u{1b}[2J")[0].text("from") == "Ann \u{fffd}[2J"
+}
+
+test "a mistake says where it is" {
+  expect complaint("") == "1: the first row has to name the columns, but the file is empty"
+  expect complaint("from,shp") == `1: there's no column called "shp". The columns are: from, shop`
+  expect complaint("shop") == `1: the column "from" is missing`
+  expect complaint("from,From") == `1: two columns are called "from"`
+  expect complaint("from\nAnn, Bob")
+    == `2: "Bob" is under no heading. Put quotes around a cell that has a comma`
+  expect complaint("from\nAnn\n\nB\"ob") == "4: an unquoted cell contains a quote"
+  expect complaint("from\nAnn\n\"Bob\nCy\n") == "3: a quote isn't closed"
+  expect rows_of("from,shop\nAnn,Etsy;Target")[0].item("shop") fails Mistake { row: 2, .. }
+}
