@@ -1,0 +1,63 @@
+import ./samples { january, mailed_between }
+
+fn promises_in(text: Str) -> List<Promise> {
+  var reader = Reader()
+  reader.promises(text)
+}
+
+fn parcel_complaint(row: Str) -> Text {
+  var reader = Reader()
+  _ = reader.parcels("gift,arrived,postmark,from,not from\n{row}") catch e { return e.message }
+  "none"
+}
+
+fn promise_complaint(rows: Str) -> Text {
+  _ = promises_in("from,mailed\n{rows}") catch e { return e.message }
+  "none"
+}
+
+test "both sheets share the first spelling of each word" {
+  var reader = Reader()
+  expect reader.promises("from,category,shop,notes\nZoë; Ann  Lee; ann lee,Book,Etsy,by phone")
+    == [Promise { senders: ["Ann Lee", "Zoë"], category: "Book", shop: "Etsy" }]
+
+  parcels = reader.parcels("""
+    gift,arrived,category,shop,postmark,from,not from
+    Moon book,2027-01-09,book; toy,ETSY,2027-01-09,ZOË,ANN LEE
+    """)
+  expect parcels == [
+    Parcel {
+      row: 2,
+      gift: "Moon book",
+      arrived: january(9),
+      categories: ["Book", "toy"],
+      shop: "Etsy",
+      postmark: january(9),
+      card: ["Zoë"],
+      not_from: ["Ann Lee"],
+    },
+  ]
+}
+
+test "a mailing is a day, or the seven days from a date" {
+  expect promises_in("from,mailed\nAnn,2027-01-06\nBob,Week of 2027-01-06\nCy,")
+      .map(each => each.mailed)
+    == [mailed_between(6, 6), mailed_between(6, 12), none]
+}
+
+test "a parcel that makes no sense is refused" {
+  expect parcel_complaint(",2027-01-09") == `"gift" has to say what came`
+  expect parcel_complaint("bib,") == `"arrived" needs a date`
+  expect parcel_complaint("bib,2027-02-30") == `"2027-02-30" isn't a date like 2027-01-04`
+  expect parcel_complaint("bib,2027-01-09,2027-01-10")
+    == "the postmark is later than the day that it arrived"
+  expect parcel_complaint("bib,2027-01-09,,Ann,ann") == `Ann is under both "from" and "not from"`
+}
+
+test "a promise that makes no sense is refused" {
+  expect promise_complaint("?,2027-01-09") == `"from" needs a name`
+  for mailed in ["soon", "1/4/27", "week of 9999-12-31"] {
+    expect promise_complaint("Ann,{mailed}")
+      == "\"{mailed}\" isn't a date like 2027-01-04 or week of 2027-01-04"
+  }
+}
