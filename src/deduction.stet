@@ -175,7 +175,7 @@ pub fn deduce(lists: Lists) -> Findings {
 }
 
 // Returns the names of both lists, each of them once.
-fn each_once(card: [Text], senders: [Text]) -> List<Text> {
+pub fn each_once(card: [Text], senders: [Text]) -> List<Text> {
   claim every name: Text {
     result.count(each => each == name) == if card.has(name) or senders.has(name) { 1 } else { 0 }
   }

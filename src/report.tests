@@ -1,0 +1,29 @@
+import ./model
+
+test "every parcel is reported once, with the senders that the model allows" (seed: u64) {
+  lists = model.small_shower(seed)
+  best = model.best_explanations(lists)
+  parts = write(lists).split_text("\n\n").list()
+  thanked = parts[0].lines()
+  unsettled = (parts.first_where(part => part.starts_with("Sender not certain")) else "").lines()
+
+  for at, parcel in lists.parcels {
+    answers = model.answers(lists, best, at)
+    [line] = (thanked + unsettled).filter(each => each.contains(parcel.gift))
+      else panic("a parcel has one line")
+    expect thanked.has(line) == (answers.size == 1 and answers != [[]])
+
+    choices = line.split_text("; or ").map(choice => names_in(choice))
+    expect choices.sorted() == answers.sorted()
+  }
+}
+
+// Returns the names in sorted order, as often as they appear.
+fn names_in(text: Str) -> List<Text> {
+  var names = List<Text>()
+  for name in ["Ann", "Bob", "Cy", "Di", "Ed", "Tim"] {
+    for _ in 0..text.count(name) { names.push(name) }
+  }
+
+  names
+}
