@@ -1,6 +1,6 @@
 // Decides, for each parcel, whether its senders are known.
 import ./cover
-import ./gifts { Lists, Parcel, Promise, is_mailed_too_late }
+import ./gifts { Lists, Parcel, Promise, each_once, is_mailed_too_late }
 import ./matching { Leeway, Puzzle }
 
 pub type Verdict =
@@ -172,18 +172,6 @@ pub fn deduce(lists: Lists) -> Findings {
   }
 
   findings
-}
-
-// Returns the names of both lists, each of them once.
-pub fn each_once(card: [Text], senders: [Text]) -> List<Text> {
-  claim every name: Text {
-    result.count(each => each == name) == if card.has(name) or senders.has(name) { 1 } else { 0 }
-  }
-
-  var names = List<Text>()
-  for name in card { names.push_unique(name) }
-  for name in senders { names.push_unique(name) }
-  names
 }
 
 // Returns who to thank for a parcel, or none if that isn't known yet.

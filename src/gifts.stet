@@ -22,6 +22,7 @@ pub data Parcel {
 // One gift that's expected. A group gift has several senders, in sorted order.
 pub data Promise {
   senders: List<Text>,
+  group: Text? = none,  // The host's name for a group gift that's spread over several rows.
   category: Text? = none,
   shop: Text? = none,
   mailed: Mailing? = none,
@@ -36,6 +37,18 @@ pub type Lists {
 pub fn Lists.new(take parcels: List<Parcel>, take promises: List<Promise>) -> Lists {
   guests = Set.of(promises.flat_map(promise => copy promise.senders))
   Lists { parcels, promises, guests }
+}
+
+// Returns the names of both lists, each of them once.
+pub fn each_once(first: [Text], second: [Text]) -> List<Text> {
+  claim every name: Text {
+    result.count(each => each == name) == if first.has(name) or second.has(name) { 1 } else { 0 }
+  }
+
+  var names = List<Text>()
+  for name in first { names.push_unique(name) }
+  for name in second { names.push_unique(name) }
+  names
 }
 
 pub spec fn is_mailed_too_late(promise: Promise, parcel: Parcel) -> Bool {

@@ -14,7 +14,7 @@ import ./sheet { Mistake }
 data Options {
   // what came: gift, arrived, and any of category, shop, postmark, from, not from, notes
   parcels: cli.File,
-  promises: cli.File,  // what guests said: from, and any of category, shop, mailed, notes
+  promises: cli.File,  // what guests said: from, and any of category, shop, mailed, group, notes
 }
 
 Options is cli.Cli { parcels as "PARCELS", promises as "PROMISES" }

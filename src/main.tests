@@ -20,8 +20,9 @@ const sample_parcels = """
   """
 
 const sample_promises = """
-  from,category,mailed
-  Ann; Bob; Cy,gear,
+  from,category,mailed,group
+  Ann; Bob,gear,,stroller
+  Cy; bob,,,stroller
   Di,book,week of 2027-01-05
   Ed,book,
   Flo,toy,

@@ -2,6 +2,7 @@
 import time { Date }
 import unicode
 import ./gifts { Mailing, Parcel, Promise }
+import ./groups
 import ./sheet { Columns, Row }
 
 const parcel_columns = Columns {
@@ -11,13 +12,13 @@ const parcel_columns = Columns {
 
 const promise_columns = Columns {
   required: ["from"],
-  optional: ["category", "shop", "mailed", "notes"],
+  optional: ["category", "shop", "mailed", "group", "notes"],
 }
 
-// Gives each name, category and shop the spelling that it had first, so that "ann" is "Ann". Both
-// sheets have to be read by the same Reader.
+// Gives each name, category, shop and group the spelling that it had first, so that "ann" is "Ann".
+// Both sheets have to be read by the same Reader.
 pub type Reader { spellings: Map<(Kind, Text), Text> }
-type Kind = name | category | shop
+type Kind = name | category | shop | group
 
 pub fn Reader.new() -> Reader { Reader { spellings: Map() } }
 
@@ -84,6 +85,7 @@ fn Reader.promise(edit self, row: Row) -> Promise {
 
   Promise {
     senders,
+    group: @word(:group, row, "group"),
     category: @word(:category, row, "category"),
     shop: @word(:shop, row, "shop"),
     mailed: mailing_in(row),
@@ -94,6 +96,20 @@ pub fn Reader.parcels(edit self, text: Str) -> List<Parcel> {
   sheet.read(text, parcel_columns).map(row => @parcel(row))
 }
 
+// Rows that name the same group become one promise, in the place of the first.
 pub fn Reader.promises(edit self, text: Str) -> List<Promise> {
-  sheet.read(text, promise_columns).map(row => @promise(row))
+  var promises = List<Promise>()
+  for row in sheet.read(text, promise_columns) {
+    promise = @promise(row)
+    if promise.group is some(group)
+        and promises.find_where(each => each.group == group) is some(at) {
+      promises[at] = groups.join(promises[at], promise) catch e {
+        fail row.mistake("an earlier row gives the group \"{group}\" a different {e.subject}")
+      }
+    } else {
+      promises.push(promise)
+    }
+  }
+
+  promises
 }

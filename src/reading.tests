@@ -12,7 +12,7 @@ fn parcel_complaint(row: Str) -> Text {
 }
 
 fn promise_complaint(rows: Str) -> Text {
-  _ = promises_in("from,mailed\n{rows}") catch e { return e.message }
+  _ = promises_in("from,mailed,group,category,shop\n{rows}") catch e { return e.message }
   "none"
 }
 
@@ -59,5 +59,35 @@ test "a promise that makes no sense is refused" {
   for mailed in ["soon", "1/4/27", "week of 9999-12-31"] {
     expect promise_complaint("Ann,{mailed}")
       == "\"{mailed}\" isn't a date like 2027-01-04 or week of 2027-01-04"
+  }
+}
+
+test "a group's rows pool their names and their clues" {
+  promises = promises_in("""
+    from,group,category,shop,mailed
+    Cy; Ann,Stroller,gear,,week of 2027-01-04
+    Ann,,book
+    Bob; ann,stroller,,Target,week of 2027-01-06
+    Cy,stroller,Gear
+    """)
+  stroller = Promise {
+    senders: ["Ann", "Bob", "Cy"],
+    group: "Stroller",
+    category: "gear",
+    shop: "Target",
+    mailed: mailed_between(6, 10),
+  }
+
+  expect promises == [stroller, Promise { senders: ["Ann"], category: "book" }]
+}
+
+test "a group's rows have to agree" {
+  for (row, subject) in [
+    ("Bob,2027-01-11,crib", "mailing date"),
+    ("Bob,,crib,toy", "category"),
+    ("Bob,,crib,,Etsy", "shop"),
+  ] {
+    expect promise_complaint("Ann,week of 2027-01-04,crib,gear,Target\n{row}")
+      == "an earlier row gives the group \"crib\" a different {subject}"
   }
 }

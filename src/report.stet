@@ -32,7 +32,7 @@ fn possible_senders(lists: Lists, findings: Findings, at: Int) -> List<Text> {
   card = lists.parcels[at].card
   var choices = Set<Text>()
   for index in findings.leeway.possible[at] {
-    choices.add(in_words(deduction.each_once(card, lists.promises[index].senders)))
+    choices.add(in_words(gifts.each_once(card, lists.promises[index].senders)))
   }
 
   if findings.leeway.may_be_unexplained[at] {
