@@ -4,7 +4,10 @@
 import cli
 import io
 import system
+import time { Date }
+import zone
 import ./gifts { Lists }
+import ./missing { Patience }
 import ./reading
 import ./report
 import ./sheet { Mistake }
@@ -15,9 +18,13 @@ data Options {
   // what came: gift, arrived, and any of category, shop, postmark, from, not from, notes
   parcels: cli.File,
   promises: cli.File,  // what guests said: from, and any of category, shop, mailed, group, notes
+  today: Date?,        // judge what's overdue as of this day
+  wait: Size = 14,     // how many days a gift may be in the mail before it may be lost
 }
 
-Options is cli.Cli { parcels as "PARCELS", promises as "PROMISES" }
+Options is cli.Cli {
+  parcels as "PARCELS", promises as "PROMISES", today as "--today DATE", wait as "--wait DAYS"
+}
 
 data Failure { exit_code: u8, message: Text }
 
@@ -29,13 +36,22 @@ fn read_list<T: Owned>(file: cli.File, parse: fn(Str) -> List<T> fails Mistake) 
   }
 }
 
+fn local_date() -> Date {
+  here = zone.local(system.time_zone()) catch e {
+    fail Failure { exit_code: 2, message: "{e}. Give the date with --today" }
+  }
+
+  here.to_local(Clock.now()).date
+}
+
 fn run(options: Options) {
   // The promises are read first, so that the report uses the host's spellings.
   var reader = reading.Reader()
   promises = read_list(options.promises, text => reader.promises(text))
   parcels = read_list(options.parcels, text => reader.parcels(text))
 
-  output = report.write(Lists(parcels, promises))
+  patience = Patience { today: options.today else local_date(), days_in_the_mail: options.wait }
+  output = report.write(Lists(parcels, promises), patience)
   io.with_stdout(print => print(output)) catch e {
     fail Failure { exit_code: 3, message: "the report is incomplete: {e.text()}" }
   }

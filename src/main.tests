@@ -6,7 +6,7 @@ fn with_lists(parcels: Str, promises: Str, scene: fn()) {
   scenarios.run(main, autostart: false, files: files, scene)
 }
 
-fn run_on_lists() -> CommandResult { run_command("parcels.csv promises.csv") }
+fn run_on_lists() -> CommandResult { run_command("parcels.csv promises.csv --today 2027-01-20") }
 
 const sample_parcels = """
   gift,arrived,category,from
@@ -17,6 +17,7 @@ const sample_parcels = """
   rattle,2027-01-02,toy,
   teddy,2027-01-02,toy,
   bib,2027-01-02,clothes,
+  mobile,2027-01-02,nursery,
   """
 
 const sample_promises = """
@@ -26,9 +27,13 @@ const sample_promises = """
   Di,book,week of 2027-01-05
   Ed,book,
   Flo,toy,
+  Gus,bath,2027-01-05
+  Hal,bath,2027-01-06
+  Ivy,nursery
+  Jo,nursery
   """
 
-test "it reports each parcel" with scenarios {
+test "it prints the whole report" with scenarios {
   expected = """
     Thank-you list
       Gran: quilt (row 2)
@@ -40,10 +45,29 @@ test "it reports each parcel" with scenarios {
       rattle (row 6): Flo; or someone else
       teddy (row 7): Flo; or someone else
       bib (row 8): no promise is left that fits it
+      mobile (row 9): Ivy; or Jo
+
+    May be lost
+      Gus (bath, mailing 2027-01-05)
+      At least 1 of these 2 hasn't come:
+        Ivy (nursery)
+        Jo (nursery)
+
+    Too soon to worry
+      Hal (bath, mailing 2027-01-06)
 
     """
   with_lists(sample_parcels, sample_promises, () => {
     expect run_on_lists() == CommandResult { stdout: expected }
+  })
+}
+
+test "--wait sets how long the mail may take, and today is the clock's by default" with scenarios {
+  with_lists("gift,arrived", "from,mailed\nAnn,1969-12-01\nBob,9000-01-01", () => {
+    lost = "May be lost\n  Ann (mailing 1969-12-01)\n\nToo soon to worry\n  Bob"
+    expect run_command("parcels.csv promises.csv").stdout.contains(lost)
+    expect not run_command("parcels.csv promises.csv --wait 99999").stdout.contains("May be lost")
+    expect run_command("parcels.csv promises.csv --wait -1").exit_code == 2
   })
 }
 

@@ -1,6 +1,7 @@
 // Puts the findings into words.
 import ./deduction { Findings }
-import ./gifts { Lists, Parcel }
+import ./gifts { Lists, Mailing, Parcel, Promise }
+import ./missing { Patience, Shortfall }
 
 // Writes "Ann", "Ann and Bob" or "Ann, Bob and Cy".
 fn in_words(names: [Text]) -> Text {
@@ -9,6 +10,23 @@ fn in_words(names: [Text]) -> Text {
 }
 
 fn label(parcel: Parcel) -> Text { "{parcel.gift} (row {parcel.row})" }
+
+fn mailing_days(mailing: Mailing) -> Text {
+  if mailing.first == mailing.last {
+    "{mailing.first}"
+  } else {
+    "{mailing.first} to {mailing.last}"
+  }
+}
+
+fn describe(promise: Promise) -> Text {
+  var clues = List<Text>()
+  if promise.group is some(group) { clues.push("the {group} group") }
+  if promise.category is some(category) { clues.push(category) }
+  if promise.shop is some(shop) { clues.push("from {shop}") }
+  if promise.mailed is some(mailing) { clues.push("mailing {mailing_days(mailing)}") }
+  "{in_words(promise.senders)} ({if clues.is_empty() { "no details" } else { clues.join(", ") }})"
+}
 
 // A section with no lines is left out.
 fn section(title: Str, lines: [Text]) -> Text? {
@@ -55,11 +73,30 @@ fn unsettled_lines(lists: Lists, findings: Findings) -> List<Text> {
   lines
 }
 
-pub fn write(lists: Lists) -> Text {
+fn shortfall_lines(shortfall: Shortfall, promises: [Promise]) -> List<Text> {
+  if shortfall.promises is [only] { return [describe(promises[only])] }
+
+  count = shortfall.missing_count
+  verb = if count == 1 { "hasn't" } else { "haven't" }
+  var lines: List<Text> = ["At least {count} of these {shortfall.promises.size} {verb} come:"]
+  for index in shortfall.promises { lines.push("  {describe(promises[index])}") }
+  lines
+}
+
+pub fn write(lists: Lists, patience: Patience) -> Text {
   findings = deduction.deduce(lists)
+  shortfalls = missing.shortfalls(findings)
+  lost = shortfalls.filter(each => each.may_be_lost(lists.promises, patience))
+  on_the_way = shortfalls.filter(each => not each.may_be_lost(lists.promises, patience))
+
   sections = [
     section("Thank-you list", thank_you_lines(lists, findings)),
     section("Sender not certain", unsettled_lines(lists, findings)),
+    section("May be lost", lost.flat_map(each => shortfall_lines(each, lists.promises))),
+    section(
+      "Too soon to worry",
+      on_the_way.flat_map(each => shortfall_lines(each, lists.promises)),
+    ),
   ]
   sections.filter_map(text => text).join("\n")
 }

@@ -1,9 +1,12 @@
 import ./model
+import ./samples { january }
+
+const patience_on_the_20th = Patience { today: january(20), days_in_the_mail: 7 }
 
 test "every parcel is reported once, with the senders that the model allows" (seed: u64) {
   lists = model.small_shower(seed)
   best = model.best_explanations(lists)
-  parts = write(lists).split_text("\n\n").list()
+  parts = write(lists, patience_on_the_20th).split_text("\n\n").list()
   thanked = parts[0].lines()
   unsettled = (parts.first_where(part => part.starts_with("Sender not certain")) else "").lines()
 
@@ -16,6 +19,22 @@ test "every parcel is reported once, with the senders that the model allows" (se
     choices = line.split_text("; or ").map(choice => names_in(choice))
     expect choices.sorted() == answers.sorted()
   }
+}
+
+test "every promise that may not have come is reported" (seed: u64) {
+  lists = model.small_shower(seed)
+  best = model.best_explanations(lists)
+  lines = write(lists, patience_on_the_20th)
+    .split_text("\n\n")
+    .filter(part => part.starts_with("May be lost") or part.starts_with("Too soon to worry"))
+    .flat_map(part => part.lines().map(line => names_in(line)))
+
+  var expected = List<List<Text>>()
+  for index, promise in lists.promises {
+    if best.any(explanation => not explanation.has(index)) { expected.push(promise.senders) }
+  }
+
+  expect lines.filter(names => names.size > 0).sorted() == expected.sorted()
 }
 
 // Returns the names in sorted order, as often as they appear.
