@@ -1,0 +1,112 @@
+import ./gifts { Parcel }
+import ./model
+import ./samples { parcel_of, promise_of }
+
+fn question_for(lists: Lists) -> Question? { most_useful(lists, deduction.deduce(lists)) }
+
+test "it asks the guest whose answer settles the most" {
+  // Ann and Bob sent the books. Cy, Di and Ed each have two of the other three to choose from.
+  kinds = [["book"], ["book"], ["a", "b"], ["b", "c"], ["c", "a"]]
+  parcels =
+    List.filled_by(5, at => Parcel { ..parcel_of(""), categories: kinds[at].map(kind => "{kind}") })
+  promises = [("book", "Ann"), ("book", "Bob"), ("a", "Cy"), ("b", "Di"), ("c", "Ed")].map(
+    ((category, name)) => promise_of(category, [name])
+  )
+
+  expect question_for(Lists(parcels, promises))
+    == Question { guest: "Cy", parcels: [2, 4], least_gain: 3 }
+}
+
+test "it doesn't ask a guest who's sure to have shared in the parcel" {
+  promises = [promise_of("", ["Ann"]), promise_of("", ["Ann", "Bob"])]
+  expect question_for(Lists([parcel_of("")], promises))
+    == Question { guest: "Bob", parcels: [0], least_gain: 1 }
+}
+
+fn model_progress(lists: Lists) -> (Int, Int) {
+  best = model.best_explanations(lists)
+  var thanked = 0, open_pairings = 0
+  for at in 0..lists.parcels.size {
+    answers = model.answers(lists, best, at)
+    if answers.size > 1 {
+      open_pairings += Set.of(best.filter_map(explanation => explanation[at])).size
+    } else if answers != [[]] {
+      thanked += 1
+    }
+  }
+
+  (thanked, -open_pairings)
+}
+
+// Returns the parcels that the guest sent in some best explanations, but not in all.
+fn model_doubts(lists: Lists, best: [List<Int?>], guest: Text) -> List<Int> {
+  List.filled_by(lists.parcels.size, at => at).filter(at => {
+    answers = model.answers(lists, best, at)
+    0 < answers.count(names => names.has(guest)) < answers.size
+  })
+}
+
+// Returns each way that the lists could be after the guest answers, if `truth` is what happened.
+fn replies(lists: Lists, truth: [Int?], guest: Text, asked: [Int]) -> List<Lists> {
+  var updated = List<Lists>()
+  for at in asked {
+    if truth[at] is some(index) and lists.promises[index].senders.has(guest) {
+      var parcels = copy lists.parcels
+      for name in lists.promises[index].senders { parcels[at].card.push_unique(name) }
+      updated.push(Lists(parcels, lists.promises))
+    }
+  }
+
+  if updated.is_empty() {
+    var parcels = copy lists.parcels
+    for at in asked { parcels[at].not_from.push(guest) }
+    updated.push(Lists(parcels, lists.promises))
+  }
+
+  updated
+}
+
+test "matches a model that asks every guest, whatever really happened" (seed: u64) {
+  lists = model.small_shower(seed)
+  best = model.best_explanations(lists)
+  var expected: Question? = none, to_beat = (-1, 0)
+  for guest in lists.guests {
+    parcels = model_doubts(lists, best, guest)
+    if parcels.is_empty() { continue }
+
+    outcomes = Set.of(
+      best.flat_map(truth => replies(lists, truth, guest, parcels).map(each => copy each.parcels))
+    )
+    worst = outcomes.map(each => model_progress(Lists(each, lists.promises))).min()
+      else panic("there's an answer")
+    if worst > to_beat {
+      to_beat = worst
+      expected = Question { guest, parcels, least_gain: worst.0 - model_progress(lists).0 }
+    }
+  }
+
+  expect question_for(lists) == expected
+}
+
+test "asking and asking again closes every parcel, and names nobody wrongly" (
+  seed: u64,
+  pick: u16,
+) {
+  start = model.small_shower(seed)
+  best = model.best_explanations(start)
+  truth = best[Int(pick) % best.size]
+
+  var lists = copy start
+  while question_for(lists) is some(question) {
+    answered = replies(lists, truth, question.guest, question.parcels)[0]
+    expect answered.parcels != lists.parcels
+    lists = answered
+  }
+
+  for at, verdict in deduction.deduce(lists).verdicts {
+    expect verdict is not :open
+    if deduction.thanks(lists.parcels[at], lists.promises, verdict) is some(names) {
+      expect [names.sorted()] == model.answers(start, [truth], at)
+    }
+  }
+}
