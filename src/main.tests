@@ -56,9 +56,37 @@ test "it prints the whole report" with scenarios {
     Too soon to worry
       Hal (bath, mailing 2027-01-06)
 
+    Ask next
+      Flo: Which of these did you send, alone or with others?
+        rattle (row 6)
+        teddy (row 7)
+      Any answer that fits the lists adds at least 1 gift to the thank-you list.
+      For a yes, put all of that parcel's senders in its "from" column.
+      For none of them, put Flo in the "not from" column of each.
+
     """
   with_lists(sample_parcels, sample_promises, () => {
     expect run_on_lists() == CommandResult { stdout: expected }
+  })
+}
+
+fn next_question(parcels: Str, promises: Str) -> Text {
+  write_file("parcels.csv", "gift,arrived,category,not from\n{parcels}")
+  write_file("promises.csv", "from,category,mailed\n{promises}")
+  (_, question) = run_on_lists().stdout.cut_text("Ask next\n")
+  question else panic("a report ends with a question")
+}
+
+test "it asks about open parcels, then lost gifts, then unknown senders" with scenarios {
+  with_lists("", "", () => {
+    expect next_question("bib,2027-01-02", "Ann\nBob")
+      .starts_with("  Ann: Did you send this, alone or with others?\n    bib (row 2)\n")
+    expect next_question("bib,2027-01-02,,Ann", "Ann\nBob")
+      == "  Ann (no details): Was it mailed, and is there a tracking number?\n"
+    expect next_question("bib,2027-01-02", "Ann,,2027-01-19")
+      == "  Everyone: Who sent bib (row 2)?\n"
+    expect next_question("bib,2027-01-02", "Ann") == "  Nothing for now.\n"
+    expect next_question("", "") == "  Nothing for now.\n"
   })
 }
 

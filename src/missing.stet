@@ -34,6 +34,10 @@ fn Patience.is_overdue(self, promise: Promise) -> Bool {
   time.days_between(mailing.last, @today) > @days_in_the_mail
 }
 
+pub fn Shortfall.first_overdue(self, promises: [Promise], patience: Patience) -> Int? {
+  @promises.first_where(index => patience.is_overdue(promises[index]))
+}
+
 pub fn Shortfall.may_be_lost(self, promises: [Promise], patience: Patience) -> Bool {
-  @promises.any(index => patience.is_overdue(promises[index]))
+  @first_overdue(promises, patience) is not none
 }

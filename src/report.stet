@@ -2,6 +2,7 @@
 import ./deduction { Findings }
 import ./gifts { Lists, Mailing, Parcel, Promise }
 import ./missing { Patience, Shortfall }
+import ./question { Question }
 
 // Writes "Ann", "Ann and Bob" or "Ann, Bob and Cy".
 fn in_words(names: [Text]) -> Text {
@@ -83,6 +84,50 @@ fn shortfall_lines(shortfall: Shortfall, promises: [Promise]) -> List<Text> {
   lines
 }
 
+fn question_lines(lists: Lists, asked: Question) -> List<Text> {
+  guest = asked.guest
+  is_single = asked.parcels.size == 1
+  opening = if is_single { "Did you send this" } else { "Which of these did you send" }
+  var lines: List<Text> = ["{guest}: {opening}, alone or with others?"]
+  for at in asked.parcels { lines.push("  {label(lists.parcels[at])}") }
+
+  if asked.least_gain > 0 {
+    gain = asked.least_gain.with_noun("gift", "gifts")
+    lines.push("Any answer that fits the lists adds at least {gain} to the thank-you list.")
+  }
+
+  lines.push("For a yes, put all of that parcel's senders in its \"from\" column.")
+  lines.push(
+    if is_single {
+      "For a no, put {guest} in its \"not from\" column."
+    } else {
+      "For none of them, put {guest} in the \"not from\" column of each."
+    }
+  )
+  lines
+}
+
+// With no parcel open, it's time to chase a lost gift, and after that a parcel's unknown sender.
+fn next_question_lines(
+  lists: Lists,
+  findings: Findings,
+  lost: [Shortfall],
+  patience: Patience,
+) -> List<Text> {
+  if question.most_useful(lists, findings) is some(asked) { return question_lines(lists, asked) }
+
+  if lost.first() is some(shortfall) {
+    index = shortfall.first_overdue(lists.promises, patience) else panic("a lost gift is overdue")
+    return ["{describe(lists.promises[index])}: Was it mailed, and is there a tracking number?"]
+  }
+
+  if findings.verdicts.find(:mystery) is some(at) {
+    return ["Everyone: Who sent {label(lists.parcels[at])}?"]
+  }
+
+  ["Nothing for now."]
+}
+
 pub fn write(lists: Lists, patience: Patience) -> Text {
   findings = deduction.deduce(lists)
   shortfalls = missing.shortfalls(findings)
@@ -97,6 +142,7 @@ pub fn write(lists: Lists, patience: Patience) -> Text {
       "Too soon to worry",
       on_the_way.flat_map(each => shortfall_lines(each, lists.promises)),
     ),
+    section("Ask next", next_question_lines(lists, findings, lost, patience)),
   ]
   sections.filter_map(text => text).join("\n")
 }
