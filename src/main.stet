@@ -11,6 +11,7 @@ import ./missing { Patience }
 import ./reading
 import ./report
 import ./sheet { Mistake }
+import ./warnings
 
 // Works out who sent the baby shower gifts that came without a note. Both lists are CSV files, with
 // the columns' names in the first row. Dates look like 2027-01-04, and semicolons go between names.
@@ -49,12 +50,15 @@ fn run(options: Options) {
   var reader = reading.Reader()
   promises = read_list(options.promises, text => reader.promises(text))
   parcels = read_list(options.parcels, text => reader.parcels(text))
+  lists = Lists(parcels, promises)
 
   patience = Patience { today: options.today else local_date(), days_in_the_mail: options.wait }
-  output = report.write(Lists(parcels, promises), patience)
+  output = report.write(lists, patience)
   io.with_stdout(print => print(output)) catch e {
     fail Failure { exit_code: 3, message: "the report is incomplete: {e.text()}" }
   }
+
+  for warning in warnings.about(lists) { io.print_error("who-sent: warning: {warning}") }
 }
 
 fn main() -> u8 {

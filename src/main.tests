@@ -99,6 +99,15 @@ test "--wait sets how long the mail may take, and today is the clock's by defaul
   })
 }
 
+test "a warning goes to standard error, and doesn't stop the report" with scenarios {
+  with_lists("gift,arrived,shop\nbib,2027-01-02,Targt", "from,shop\nAnn,Target", () => {
+    result = run_on_lists()
+    expect result.exit_code == 0 and result.stdout.contains("May be lost\n  Ann (from Target)\n")
+    expect result.stderr
+      == "who-sent: warning: \"Targt\" among the parcels isn't the same as \"Target\" among the promises\n"
+  })
+}
+
 test "a mistake in a list exits with 1, and a list that can't be read with 2" with scenarios {
   with_lists("gift,arrived\nbib,Friday", sample_promises, () => {
     expect run_on_lists() == CommandResult {

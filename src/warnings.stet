@@ -1,0 +1,74 @@
+// Points out likely slips in the lists. Elimination trusts them completely, so one misspelled word
+// can name the wrong sender for some other parcel.
+import unicode
+import ./gifts { Lists, Parcel, Promise }
+import ./groups
+
+// Returns true if at most one letter was added, dropped or changed.
+fn is_one_edit_apart(a: [Char], b: [Char]) -> Bool {
+  if a.size > b.size { return is_one_edit_apart(b, a) }
+  var at = 0
+  while at < a.size and a[at] == b[at] { at += 1 }
+  if at == a.size { return b.size - a.size <= 1 }
+  a[at..] == b[at + 1..] or a[at + 1..] == b[at + 1..]
+}
+
+fn has_words_of(whole: Str, part: Str) -> Bool { part.words().all(word => whole.words().has(word)) }
+
+// "books" looks like "book", and "Aunt Rosa" like "Rosa".
+fn looks_like(word: Str, other: Str) -> Bool {
+  a = unicode.name_key(word)
+  b = unicode.name_key(other)
+  is_one_edit_apart(a.char_list(), b.char_list()) or has_words_of(a, b) or has_words_of(b, a)
+}
+
+// Finds the parcels' words that no promise has, though one has something like it.
+fn near_misses(written: [Text], promised: Set<Text>) -> List<Text> {
+  Set.of(written).filter_map(word => {
+    if promised.has(word) { return none }
+    similar = try promised.keys().first_where(other => looks_like(word, other))
+    "\"{word}\" among the parcels isn't the same as \"{similar}\" among the promises"
+  })
+}
+
+fn spelling_warnings(lists: Lists) -> List<Text> {
+  parcels = lists.parcels
+  categories = Set.of(lists.promises.filter_map(promise => promise.category))
+  shops = Set.of(lists.promises.filter_map(promise => promise.shop))
+
+  near_misses(parcels.flat_map(parcel => parcel.card + parcel.not_from), lists.guests)
+    + near_misses(parcels.flat_map(parcel => copy parcel.categories), categories)
+    + near_misses(parcels.filter_map(parcel => parcel.shop), shops)
+}
+
+// If this was the promised gift after all, the promise is free to explain someone else's parcel.
+fn card_warning(lists: Lists, parcel: Parcel) -> Text? {
+  guest = try parcel.card.first_where(name => lists.guests.has(name))
+  if lists.promises.any(promise => lists.fits(parcel, promise)) { return none }
+  "{parcel.gift} (row {parcel.row}) is from {guest} but fits no promise, so it counts as an extra gift"
+}
+
+fn could_be_one_gift(a: Promise, b: Promise) -> Bool {
+  if a.senders != b.senders or (a.group is not none and b.group is not none) { return false }
+  _ = groups.join(a, b) catch _ { return false }
+  true
+}
+
+fn group_warning(promise: Promise, earlier: [Promise]) -> Text? {
+  if promise.senders is [only] {
+    return "the group \"{try promise.group}\" has nobody in it but {only}"
+  }
+
+  if not earlier.any(other => could_be_one_gift(other, promise)) { return none }
+  "\"{promise.senders.join("; ")}\" is on two rows. If that's one gift, give both the same group"
+}
+
+pub fn about(lists: Lists) -> List<Text> {
+  var found =
+    spelling_warnings(lists) + lists.parcels.filter_map(parcel => card_warning(lists, parcel))
+  for at, promise in lists.promises {
+    if group_warning(promise, lists.promises[..at]) is some(warning) { found.push_unique(warning) }
+  }
+
+  found
+}

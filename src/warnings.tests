@@ -1,0 +1,37 @@
+import ./samples { parcel_of, promise_of }
+
+test "which words look alike" {
+  for (a, b) in [("book", "Books"), ("Zoe", "Zoë"), ("Targt", "Target"), ("Rosa", "Aunt Rosa")] {
+    expect looks_like(a, b) and looks_like(b, a)
+  }
+
+  for (a, b) in [("book", "bookend"), ("Al", "Bo"), ("Aunt Sue", "Aunt Rosa")] {
+    expect not looks_like(a, b) and not looks_like(b, a)
+  }
+}
+
+test "a near miss is mentioned once, unless a promise has that very word" {
+  parcels = [parcel_of("books"), parcel_of("books"), parcel_of("", ["Anna"])]
+  ann = promise_of("book", ["Ann"])
+  expect about(Lists(parcels, [ann])) == [
+    `"Anna" among the parcels isn't the same as "Ann" among the promises`,
+    `"books" among the parcels isn't the same as "book" among the promises`,
+  ]
+  expect about(Lists(parcels, [ann, promise_of("books", ["Anna"])])).is_empty()
+}
+
+test "a guest's card on something that they didn't promise" {
+  parcels = [parcel_of("toy", ["Ann"]), parcel_of("book", ["Ann"]), parcel_of("toy", ["Tim"])]
+  expect about(Lists(parcels, [promise_of("book", ["Ann"])]))
+    == ["gift (row 2) is from Ann but fits no promise, so it counts as an extra gift"]
+}
+
+test "a group that's split by a slip" {
+  expect about(Lists([], [Promise { senders: ["Cy"], group: "stroler" }]))
+    == [`the group "stroler" has nobody in it but Cy`]
+
+  gear = promise_of("gear", ["Ann", "Bob"])
+  expect about(Lists([], [gear, promise_of("", ["Ann", "Bob"])]))
+    == [`"Ann; Bob" is on two rows. If that's one gift, give both the same group`]
+  expect about(Lists([], [gear, promise_of("book", ["Ann", "Bob"])])).is_empty()
+}
