@@ -48,7 +48,12 @@ fn Situation.candidate(self, guest: Text) -> Candidate? {
     if theirs.is_empty() or is_sure { continue }
 
     parcels.push(at)
-    for promise in theirs { untried.push(:sent(at, promise)) }
+
+    // Only the senders get written down, so two promises from the same people are one answer.
+    var seen = Set<List<Text>>()
+    for promise in theirs {
+      if seen.add(@lists.promises[promise].senders) { untried.push(:sent(at, promise)) }
+    }
   }
 
   if parcels.is_empty() { return none }

@@ -1,0 +1,33 @@
+#!/bin/sh
+# Runs the built program, $PROGRAM, on showers that are far larger than a real one.
+set -eu
+
+# Prints a header, and then a row for each number up to a count, with that number for each %d.
+rows() {
+  echo "$1"
+  awk -v count="$2" -v row="$3\n" 'BEGIN { for (i = 1; i <= count; i++) printf row, i, i }'
+}
+
+expect_lines() {
+  found=$(grep -c -- "$2" out || true)
+  [ "$found" = "$1" ] || { echo "expected $1 lines with '$2', but got $found"; exit 1; }
+}
+
+# With no clues, anyone could have sent anything.
+rows gift,arrived 300 'gift %d,2027-01-02' > parcels.csv
+rows from 300 'Guest %d' > promises.csv
+"$PROGRAM" parcels.csv promises.csv > out
+expect_lines 0 deduced
+expect_lines 300 '; or Guest 300$'
+expect_lines 1 '^  Guest 1: Which of these'
+
+# One guest and one group made all of the promises.
+{ rows from 150 Ann; rows '' 150 'Ann; Bob'; } > promises.csv
+"$PROGRAM" parcels.csv promises.csv > out 2> err
+expect_lines 1 '^  Bob: Which of these'
+
+# The first parcel fits one promise, and each later one is settled by those before it.
+rows gift,arrived 1000 'gift %d,%04d-01-02' > parcels.csv
+rows from,mailed 1000 'Guest %d,%04d-01-01' > promises.csv
+"$PROGRAM" parcels.csv promises.csv > out
+expect_lines 1000 '^  Guest \([0-9]*\): gift \1 (row [0-9]*), deduced$'
