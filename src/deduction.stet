@@ -19,6 +19,13 @@ fn card_names_everyone(parcel: Parcel, promise: Promise) -> Bool {
   promise.senders.all(name => parcel.card.has(name))
 }
 
+// If a parcel is thanked by its card alone, the card misses nobody from a gift that it could be.
+spec fn leaves_nobody_out(parcel: Parcel, promises: [Promise], possible: [Int]) -> Bool {
+  every index in possible {
+    0 <= index < promises.size and every name in promises[index].senders { parcel.card.has(name) }
+  }
+}
+
 fn verdict_on(
   parcel: Parcel,
   promises: [Promise],
@@ -26,6 +33,7 @@ fn verdict_on(
   may_be_unexplained: Bool,
 ) -> Verdict {
   claim if result is :deduced(index) { possible.has(index) }
+  claim if result is :on_card { leaves_nobody_out(parcel, promises, possible) }
 
   if possible.all(index => card_names_everyone(parcel, promises[index])) {
     return if parcel.card.is_empty() { :mystery } else { :on_card }
@@ -51,6 +59,13 @@ pub fn weigh(
   claim every at, verdict in result.verdicts {
     if verdict is :deduced(index) {
       at < result.leeway.possible.size and result.leeway.possible[at].has(index)
+    }
+  }
+
+  claim every at, verdict in result.verdicts {
+    if verdict is :on_card {
+      at < result.leeway.possible.size
+        and leaves_nobody_out(parcels[at], promises, result.leeway.possible[at])
     }
   }
 
@@ -114,13 +129,6 @@ fn confirms_certainty(
     promise_count: lists.promises.size,
   }
 
-  prove every other: List<Int?> {
-    if is_explanation(lists, other)
-        and not is_from(lists.promises, other.get(at) else none, senders) {
-      cover.is_matching(puzzle.options, other)
-    }
-  }
-
   cover.always_has_fewer_than(puzzle, matching.pair_count(found), found)
 }
 
@@ -130,6 +138,13 @@ pub fn deduce(lists: Lists) -> Findings {
   claim every at, verdict in result.verdicts {
     if verdict is :deduced(index) {
       is_certain(lists, at, lists.promises[index].senders, cover.pair_count(result.explanation))
+    }
+  }
+
+  claim every at, verdict in result.verdicts {
+    if verdict is :on_card {
+      at < result.leeway.possible.size
+        and leaves_nobody_out(lists.parcels[at], lists.promises, result.leeway.possible[at])
     }
   }
 
@@ -153,17 +168,6 @@ pub fn deduce(lists: Lists) -> Findings {
   }
 
   for at, verdict in findings.verdicts {
-    invariant every done in 0..at {
-      if findings.verdicts[done] is :deduced(index) {
-        is_certain(
-          lists,
-          done,
-          lists.promises[index].senders,
-          cover.pair_count(findings.explanation),
-        )
-      }
-    }
-
     :deduced(index) = verdict else continue
     senders = lists.promises[index].senders
     if not confirms_certainty(lists, options, findings.explanation, at, senders) {

@@ -41,6 +41,19 @@ fn spelling_warnings(lists: Lists) -> List<Text> {
     + near_misses(parcels.filter_map(parcel => parcel.shop), shops)
 }
 
+// A couple may be written as one guest, but then a partner who's also listed alone is thanked
+// twice.
+fn joint_name_warning(name: Str, guests: [Text]) -> Text? {
+  parts = unicode.name_key(name)
+    .replace(" and ", ",")
+    .replace("&", ",")
+    .split(',')
+    .map(part => unicode.name_key(part))
+  if parts.size < 2 { return none }
+  partner = try guests.first_where(guest => parts.has(unicode.name_key(guest)))
+  "\"{name}\" counts as one guest, and \"{partner}\" as another. Put semicolons between names"
+}
+
 // If this was the promised gift after all, the promise is free to explain someone else's parcel.
 fn card_warning(lists: Lists, parcel: Parcel) -> Text? {
   guest = try parcel.card.first_where(name => lists.guests.has(name))
@@ -64,8 +77,10 @@ fn group_warning(promise: Promise, earlier: [Promise]) -> Text? {
 }
 
 pub fn about(lists: Lists) -> List<Text> {
-  var found =
-    spelling_warnings(lists) + lists.parcels.filter_map(parcel => card_warning(lists, parcel))
+  guests = lists.guests.keys()
+  var found = spelling_warnings(lists)
+    + guests.filter_map(name => joint_name_warning(name, guests))
+    + lists.parcels.filter_map(parcel => card_warning(lists, parcel))
   for at, promise in lists.promises {
     if group_warning(promise, lists.promises[..at]) is some(warning) { found.push_unique(warning) }
   }

@@ -35,3 +35,11 @@ test "a group that's split by a slip" {
     == [`"Ann; Bob" is on two rows. If that's one gift, give both the same group`]
   expect about(Lists([], [gear, promise_of("book", ["Ann", "Bob"])])).is_empty()
 }
+
+test "names that were joined without a semicolon" {
+  name = each("Ann and Bob", "Ann & bob", "Bob, Cy")
+  couple = promise_of("", [name])
+  expect about(Lists([], [couple])).is_empty()
+  expect about(Lists([], [couple, promise_of("", ["Bob"])]))
+    == ["\"{name}\" counts as one guest, and \"Bob\" as another. Put semicolons between names"]
+}
