@@ -14,3 +14,16 @@
 4. If elimination can name the senders, they're named, and a pairing that's still possible is never hidden.
 5. Every parcel is in the report exactly once, and a promised gift that may not have come is never left out.
 6. The question asked is the most useful one, and its answer settles at least as much as the report says.
+
+## Other rules
+- A card fits a promise if it has one of the promise's senders on it, and no other guest who made a promise. Anyone else on the card is thanked too.
+- A card that names all of a promise's senders takes that promise ahead of a parcel with no card. A card from just one member of a group doesn't.
+- A parcel only joins the thank-you list once all of its senders are known, so one with Ann's card waits while it might be her group's gift.
+- The rows of a group pool their clues, and it's a mistake for them to disagree.
+- A promise with no mailing date may be lost as soon as nothing that fits it has come.
+- When several promises compete for too few parcels, they're listed together, and may be lost if any of them is overdue.
+- With no parcel in doubt, the question is about the first gift that may be lost, and failing that about the first parcel that nothing explains.
+- An unknown column is refused, since a misspelled one would lose its clues.
+- A cell that says ?, -, n/a, none, no card or unknown counts as blank, except under `gift`.
+- A list may be separated by commas, semicolons, tabs or bars, as its header shows. It has to be UTF-8.
+- The thanks give the names on the card first, and then the others in sorted order.
