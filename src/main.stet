@@ -54,7 +54,7 @@ fn run(options: Options) {
 
   patience = Patience { today: options.today else local_date(), days_in_the_mail: options.wait }
   output = report.write(lists, patience)
-  io.with_stdout(print => print(output)) catch e {
+  io.write_stdout(output) catch e {
     fail Failure { exit_code: 3, message: "the report is incomplete: {e.text()}" }
   }
 

@@ -1,5 +1,5 @@
 // These tests run the real main on a simulated machine.
-import server/scenarios { CommandResult, run_command, write_file }
+import server/scenarios { CommandResult, run_command, start_command, write_file }
 
 fn with_lists(parcels: Str, promises: Str, scene: fn()) {
   files = [("parcels.csv", parcels.bytes), ("promises.csv", promises.bytes)]
@@ -122,6 +122,15 @@ test "a mistake in a list exits with 1, and a list that can't be read with 2" wi
     write_file("promises.csv", latin_1)
     expect run_on_lists().exit_code == 2
     expect run_command("parcels.csv").exit_code == 2
+  })
+}
+
+test "a report that can't be written exits with 3" with scenarios {
+  with_lists(sample_parcels, sample_promises, () => {
+    command = start_command("parcels.csv promises.csv")
+    command.close_output()
+    expect command.wait_for_exit(1s) == 3
+    expect command.stderr().starts_with("who-sent: the report is incomplete: ")
   })
 }
 

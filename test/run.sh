@@ -31,3 +31,21 @@ expect_text err 'no such file or folder'
 
 expect_exit 0 "$PROGRAM" --help
 expect_text out usage
+
+# Runs the program with its output on descriptor 4, where it can't be written.
+expect_lost_report() {
+  expect_exit 3 sh -c '"$PROGRAM" parcels.csv promises.csv >&4'
+  expect_text err 'who-sent: the report is incomplete'
+}
+
+# A pipe whose reader has gone.
+mkfifo pipe
+exec 3<> pipe 4> pipe 3<&-
+expect_lost_report
+
+# A full disk, on systems that have this device.
+if [ -c /dev/full ]; then
+  exec 4> /dev/full
+  expect_lost_report
+  expect_text err 'the disk is full'
+fi
