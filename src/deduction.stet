@@ -91,9 +91,7 @@ spec fn is_explanation(lists: Lists, pairs: [Int?]) -> Bool {
   pairs.size == lists.parcels.size
     and cover.uses_no_promise_twice(pairs)
     and every at in 0..pairs.size {
-      if pairs[at] is some(index) {
-        0 <= index < lists.promises.size and lists.fits(lists.parcels[at], lists.promises[index])
-      }
+      if pairs[at] is some(index) { lists.could_pair(lists.parcels[at], index) }
     }
 }
 

@@ -33,8 +33,15 @@ pub type Lists {
   pub readonly promises: List<Promise>,
   pub readonly guests: Set<Text>,  // Everyone who made a promise, in the order they're listed.
 }
+  claim every name: Text { @guests.has(name) == is_guest(@promises, name) }
+
+spec fn is_guest(promises: [Promise], name: Text) -> Bool {
+  any promise in promises { promise.senders.has(name) }
+}
 
 pub fn Lists.new(take parcels: List<Parcel>, take promises: List<Promise>) -> Lists {
+  claim result.parcels == old parcels and result.promises == old promises
+
   guests = Set.of(promises.flat_map(promise => copy promise.senders))
   Lists { parcels, promises, guests }
 }
@@ -53,6 +60,46 @@ pub fn each_once(first: [Text], second: [Text]) -> List<Text> {
 
 pub spec fn is_mailed_too_late(promise: Promise, parcel: Parcel) -> Bool {
   promise.mailed is some(mailing) and parcel.arrived < mailing.first
+}
+
+spec fn has_other_postmark(promise: Promise, parcel: Parcel) -> Bool {
+  promise.mailed is some(mailing)
+    and parcel.postmark is some(day)
+    and (day < mailing.first or mailing.last < day)
+}
+
+spec fn has_other_category(promise: Promise, parcel: Parcel) -> Bool {
+  promise.category is some(said)
+    and parcel.categories.size > 0
+    and every category in parcel.categories { category != said }
+}
+
+spec fn has_other_shop(promise: Promise, parcel: Parcel) -> Bool {
+  promise.shop is some(said) and parcel.shop is some(shop) and shop != said
+}
+
+spec fn is_disowned(promise: Promise, parcel: Parcel) -> Bool {
+  any sender in promise.senders { parcel.not_from.has(sender) }
+}
+
+spec fn has_other_card(promises: [Promise], promise: Promise, parcel: Parcel) -> Bool {
+  has_no_sender = every sender in promise.senders { not parcel.card.has(sender) }
+  has_other_guest = any name in parcel.card {
+    is_guest(promises, name) and not promise.senders.has(name)
+  }
+
+  parcel.card.size > 0 and (has_no_sender or has_other_guest)
+}
+
+// These are all of the reasons why a parcel can't be a promised gift. The claims about who sent
+// what rest on this, and not on `fits`, so that code which refused too much would break them.
+pub spec fn Lists.rules_out(self, parcel: Parcel, promise: Promise) -> Bool {
+  is_mailed_too_late(promise, parcel)
+    or has_other_postmark(promise, parcel)
+    or has_other_category(promise, parcel)
+    or has_other_shop(promise, parcel)
+    or is_disowned(promise, parcel)
+    or has_other_card(@promises, promise, parcel)
 }
 
 fn dates_agree(parcel: Parcel, promise: Promise) -> Bool {
@@ -82,6 +129,7 @@ fn Lists.names_agree(self, parcel: Parcel, promise: Promise) -> Bool {
 
 // Returns true if nothing that's known says that the parcel isn't the promised gift.
 pub fn Lists.fits(self, parcel: Parcel, promise: Promise) -> Bool {
+  claim result == not @rules_out(parcel, promise)
   claim if result { not is_mailed_too_late(promise, parcel) }
 
   dates_agree(parcel, promise)
@@ -90,11 +138,35 @@ pub fn Lists.fits(self, parcel: Parcel, promise: Promise) -> Bool {
     and @names_agree(parcel, promise)
 }
 
+// Knowing less about a gift never takes its senders out of the running. If it did, a guest who was
+// vague, or a card that fell off, would get someone else named as certain.
+pub proof fn a_blank_rules_nothing_out(
+  lists: Lists,
+  parcel: Parcel,
+  promise: Promise,
+  vague_parcel: Parcel,
+  vague_promise: Promise,
+) {
+  require vague_parcel.arrived == parcel.arrived and vague_promise.senders == promise.senders
+  require vague_parcel.categories.is_empty() or vague_parcel.categories == parcel.categories
+  require vague_parcel.shop is none or vague_parcel.shop == parcel.shop
+  require vague_parcel.postmark is none or vague_parcel.postmark == parcel.postmark
+  require vague_parcel.card.is_empty() or vague_parcel.card == parcel.card
+  require vague_parcel.not_from.is_empty() or vague_parcel.not_from == parcel.not_from
+  require vague_promise.category is none or vague_promise.category == promise.category
+  require vague_promise.shop is none or vague_promise.shop == promise.shop
+  require vague_promise.mailed is none or vague_promise.mailed == promise.mailed
+
+  claim if lists.fits(parcel, promise) { lists.fits(vague_parcel, vague_promise) }
+}
+
+pub spec fn Lists.could_pair(self, parcel: Parcel, index: Int) -> Bool {
+  0 <= index < @promises.size and not @rules_out(parcel, @promises[index])
+}
+
 pub spec fn Lists.are_options(self, options: [List<Int>]) -> Bool {
   options.size == @parcels.size and every at, parcel in @parcels {
-    every index: Int {
-      options[at].has(index) == (0 <= index < @promises.size and @fits(parcel, @promises[index]))
-    }
+    every index: Int { options[at].has(index) == @could_pair(parcel, index) }
   }
 }
 
@@ -106,9 +178,7 @@ pub fn Lists.options(self) -> List<List<Int>> {
 }
 
 fn Lists.options_for(self, parcel: Parcel) -> List<Int> {
-  claim every index: Int {
-    result.has(index) == (0 <= index < @promises.size and @fits(parcel, @promises[index]))
-  }
+  claim every index: Int { result.has(index) == @could_pair(parcel, index) }
 
   var fitting = List<Int>()
   for index, promise in @promises {
