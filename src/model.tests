@@ -3,9 +3,14 @@ import random
 import ./gifts { Lists, Parcel, Promise }
 import ./samples { every_matching, january, mailed_between }
 
-fn maybe(edit rng: random.Rng, words: [Str]) -> Text? { try words.get(rng.below(words.size * 2)) }
+const guests: List<Text> = ["Ann", "Bob", "Cy", "Di Lee", "Zoë"]
 
-fn some_of(edit rng: random.Rng, words: [Str], one_in: Int) -> List<Text> {
+// Tim made no promise.
+pub const everyone: List<Text> = guests + ["Tim"]
+
+fn maybe(edit rng: random.Rng, words: [Text]) -> Text? { try words.get(rng.below(words.size * 2)) }
+
+fn some_of(edit rng: random.Rng, words: [Text], one_in: Int) -> List<Text> {
   var chosen = List<Text>()
   for word in words {
     if rng.below(one_in) == 0 { chosen.push(word) }
@@ -14,12 +19,28 @@ fn some_of(edit rng: random.Rng, words: [Str], one_in: Int) -> List<Text> {
   chosen
 }
 
+fn drawn_promise(edit rng: random.Rng, index: Int) -> Promise {
+  var senders = some_of(edit rng, guests, 10)
+  senders.push_unique(guests[rng.below(5)])
+  is_declared = senders.size > 1 and rng.below(3) > 0
+
+  // A row gives a day or a week, but the weeks of a group's rows may overlap by any amount.
+  more_days = if is_declared { rng.below(7) } else { 6 * rng.below(2) }
+  first = 1 + rng.below(10)
+  Promise {
+    senders: senders.sorted(),
+    group: if is_declared { "pool {index}" } else { none },
+    category: maybe(edit rng, ["book", "toy", "bib"]),
+    shop: maybe(edit rng, ["Etsy", "Target"]),
+    mailed: if rng.below(2) == 0 { mailed_between(first, first + more_days) } else { none },
+  }
+}
+
 // It has few guests, categories and days, so that they often clash or tie.
 pub fn small_shower(seed: u64) -> Lists {
   var rng = random.new(seed), parcels = List<Parcel>(), promises = List<Promise>()
-  guests = ["Ann", "Bob", "Cy", "Di", "Ed"]
   for at in 0..rng.below(7) {
-    card = some_of(edit rng, ["Ann", "Bob", "Cy", "Di", "Tim"], 12)
+    card = some_of(edit rng, everyone, 12)
     parcels.push(Parcel {
       row: at + 2,
       gift: "gift {at}",
@@ -32,18 +53,7 @@ pub fn small_shower(seed: u64) -> Lists {
     })
   }
 
-  for _ in 0..rng.below(7) {
-    var senders = some_of(edit rng, guests, 10)
-    senders.push_unique(guests[rng.below(5)])
-    first = 1 + rng.below(10)
-    promises.push(Promise {
-      senders: senders.sorted(),
-      category: maybe(edit rng, ["book", "toy", "bib"]),
-      shop: maybe(edit rng, ["Etsy", "Target"]),
-      mailed: if rng.below(2) == 0 { mailed_between(first, first + 6) } else { none },
-    })
-  }
-
+  for index in 0..rng.below(7) { promises.push(drawn_promise(edit rng, index)) }
   Lists(parcels, promises)
 }
 

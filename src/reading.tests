@@ -1,4 +1,6 @@
+import ./model
 import ./samples { january, mailed_between }
+import ./written { meant }
 
 fn promises_in(text: Str) -> List<Promise> {
   var reader = Reader()
@@ -90,4 +92,37 @@ test "a group's rows have to agree" {
     expect promise_complaint("Ann,week of 2027-01-04,crib,gear,Target\n{row}")
       == "an earlier row gives the group \"crib\" a different {subject}"
   }
+}
+
+fn as_meant(words: [Text]) -> List<Text> { words.map(word => meant(word)).sorted() }
+
+test "a drawn shower reads back, however it's spelled and spread over rows" (seed: u64) {
+  shower = model.small_shower(seed)
+  files = written.files(shower, seed)
+  var reader = Reader()
+  promises = reader.promises(files.promises)
+  parcels = reader.parcels(files.parcels)
+
+  expect shower.promises == promises.map(promise => Promise {
+    senders: as_meant(promise.senders),
+    group: promise.group.map(word => meant(word)),
+    category: promise.category.map(word => meant(word)),
+    shop: promise.shop.map(word => meant(word)),
+    mailed: promise.mailed,
+  })
+
+  expect shower.parcels == parcels.map(parcel => Parcel {
+    ..parcel,
+    categories: parcel.categories.map(word => meant(word)),
+    shop: parcel.shop.map(word => meant(word)),
+    card: parcel.card.map(word => meant(word)),
+    not_from: parcel.not_from.map(word => meant(word)),
+  })
+
+  // The rest of the program compares words exactly, so each has to have one spelling.
+  words = Set.of(
+    promises.flat_map(each => each.senders + [each.category else "", each.shop else ""])
+      + parcels.flat_map(each => each.card + each.not_from + each.categories + [each.shop else ""])
+  )
+  expect Set.of(words.map(word => meant(word))).size == words.size
 }

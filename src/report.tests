@@ -40,7 +40,7 @@ test "every promise that may not have come is reported" (seed: u64) {
 // Returns the names in sorted order, as often as they appear.
 fn names_in(text: Str) -> List<Text> {
   var names = List<Text>()
-  for name in ["Ann", "Bob", "Cy", "Di", "Ed", "Tim"] {
+  for name in model.everyone.sorted() {
     for _ in 0..text.count(name) { names.push(name) }
   }
 

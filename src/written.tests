@@ -1,0 +1,146 @@
+// Writes a drawn shower into its two files, as untidily as README.md allows.
+import random
+import time { Date }
+import ./gifts { Lists, Mailing, Parcel, Promise }
+import ./model
+
+pub data Files { parcels: Text, promises: Text }
+
+type Writer { rng: random.Rng }
+
+fn spellings(word: Str) -> List<Text> {
+  [
+    word,
+    word.lower_ascii(),
+    word.upper_ascii().replace("ë", "Ë"),
+    word.replace("ë", "e\u{308}"),
+    " {word.replace(" ", "  ")}\u{a0}",
+  ]
+}
+
+// Returns the model's own spelling of a word.
+pub fn meant(spelling: Str) -> Text {
+  capitalized = model.everyone + ["Etsy", "Target"]
+  capitalized.first_where(word => spellings(word).has(spelling)) else spelling.lower_ascii()
+}
+
+fn Writer.pick(edit self, choices: [Text]) -> Text { choices[@rng.below(choices.size)] }
+
+fn Writer.blank(edit self) -> Text { @pick(["", "", " ", "?", "-", "N/A", "no card"]) }
+
+fn Writer.word(edit self, word: Text?) -> Text { @pick(spellings(word else return @blank())) }
+
+// Now and then the first word is written again, perhaps in another spelling.
+fn Writer.words(edit self, words: [Text]) -> Text {
+  if words.is_empty() { return @blank() }
+  var items = words.map(word => @word(word))
+  if @rng.below(4) == 0 { items.push(@word(words[0])) }
+  items.join(@pick([";", "; ", "\n"]))
+}
+
+fn Writer.day(edit self, day: Date?) -> Text { "{day else return @blank()}" }
+
+fn Writer.week_from(edit self, day: Date) -> Text { "{@pick(["week of", "Week of"])} {day}" }
+
+// Returns a cell for each row that it takes to give these days.
+fn Writer.mailing(edit self, mailed: Mailing?) -> List<Text> {
+  days = mailed else return [@blank()]
+  earlier_week = days.last.plus_days(-6) else panic("the showers are in 2027")
+  if days.first == days.last and @rng.below(2) == 0 { return [@day(days.first)] }
+  if earlier_week == days.first { return [@week_from(days.first)] }
+
+  var weeks: List<Text> = [@week_from(earlier_week), @week_from(days.first)]
+  @rng.shuffle(edit weeks)
+  weeks
+}
+
+fn Writer.parcel_row(edit self, parcel: Parcel) -> List<Text> {
+  [
+    parcel.gift,
+    @day(parcel.arrived),
+    @words(parcel.categories),
+    @word(parcel.shop),
+    @day(parcel.postmark),
+    @words(parcel.card),
+    @words(parcel.not_from),
+  ]
+}
+
+fn Writer.lone_row(edit self, promise: Promise) -> List<Text> {
+  var senders = copy promise.senders
+  @rng.shuffle(edit senders)
+  mailed = if promise.mailed is some(days) {
+    if days.first == days.last { @day(days.first) } else { @week_from(days.first) }
+  } else {
+    @blank()
+  }
+
+  [@words(senders), @blank(), @word(promise.category), @word(promise.shop), mailed]
+}
+
+// Each member and each clue is on one of the rows, and may be on others too.
+fn Writer.group_rows(edit self, promise: Promise) -> List<List<Text>> {
+  count = 2 + @rng.below(2)
+  var names = List.filled_by(count, _ => List.filled(1, @pick(promise.senders)))
+  for name in promise.senders { names[@rng.below(count)].push(name) }
+
+  var mailings = @mailing(promise.mailed)
+  while mailings.size < count { mailings.insert(@rng.below(mailings.size + 1), @blank()) }
+
+  category_row = @rng.below(count)
+  shop_row = @rng.below(count)
+  List.filled_by(count, at => {
+    category = if at == category_row or @rng.below(3) == 0 { promise.category } else { none }
+    shop = if at == shop_row or @rng.below(3) == 0 { promise.shop } else { none }
+    [@words(names[at]), @word(promise.group), @word(category), @word(shop), mailings[at]]
+  })
+}
+
+// A group's later rows may be anywhere below its first.
+fn Writer.promise_rows(edit self, promises: [Promise]) -> List<List<Text>> {
+  var rows = List<List<Text>>()
+  for _, promise in reverse promises {
+    if promise.group is none {
+      rows.insert(0, @lone_row(promise))
+      continue
+    }
+
+    parts = @group_rows(promise)
+    for part in parts[1..] { rows.insert(@rng.below(rows.size + 1), part) }
+    rows.insert(0, parts[0])
+  }
+
+  rows
+}
+
+fn Writer.sheet(edit self, header: [Text], rows: [List<Text>]) -> Text {
+  separator = @pick([",", ";", "\t", "|"])
+  line_end = @pick(["\n", "\r\n"])
+  var order = List.filled_by(header.size, at => at)
+  @rng.shuffle(edit order)
+
+  var text = order.map(at => @word(header[at])).join(separator) + line_end
+  for row in rows {
+    cells = order.map(at => {
+      if row[at].has(';') or row[at].has('\n') { "\"{row[at]}\"" } else { row[at] }
+    })
+
+    text.add(cells.join(separator) + line_end)
+  }
+
+  text
+}
+
+pub fn files(shower: Lists, seed: u64) -> Files {
+  // The shower may have been drawn from the same seed.
+  var writer = Writer { rng: random.new(~seed) }
+  parcel_rows = shower.parcels.map(parcel => writer.parcel_row(parcel))
+  promise_rows = writer.promise_rows(shower.promises)
+  Files {
+    parcels: writer.sheet(
+      ["gift", "arrived", "category", "shop", "postmark", "from", "not from"],
+      parcel_rows,
+    ),
+    promises: writer.sheet(["from", "group", "category", "shop", "mailed"], promise_rows),
+  }
+}
