@@ -1,5 +1,8 @@
 // These tests run the real main on a simulated machine.
 import server/scenarios { CommandResult, run_command, start_command, write_file }
+import ./model
+import ./printed { Report }
+import ./written
 
 fn with_lists(parcels: Str, promises: Str, scene: fn()) {
   files = [("parcels.csv", parcels.bytes), ("promises.csv", promises.bytes)]
@@ -152,6 +155,86 @@ test "a damaged list gives a report or a message" (
       expect result.stdout.starts_with("Thank-you list\n")
     } else {
       expect result.exit_code == 1 and result.stdout == "" and result.stderr.contains(".csv, row ")
+    }
+  })
+}
+
+// Writes the shower's two files, runs the command on them and reads what it prints.
+fn report_on(shower: Lists, seed: u64, options: Str = "--today 2027-01-20") -> Report {
+  files = written.files(shower, seed)
+  write_file("parcels.csv", files.parcels)
+  write_file("promises.csv", files.promises)
+  result = run_command("parcels.csv promises.csv {options}")
+  expect result.exit_code == 0
+  Report(result.stdout)
+}
+
+// Starting the machine costs more than a run does, so each test draws several showers.
+fn for_some_seeds(seed: u64, try_one: fn(u64)) {
+  with_lists("", "", () => for step in 0..4 { try_one(seed +% u64(step)) })
+}
+
+test "a name that's not on the card is only thanked if ruling it out explains fewer gifts" (
+  start: u64,
+) with scenarios {
+  for_some_seeds(start, seed => {
+    shower = model.any_shower(seed)
+    report = report_on(shower, seed)
+    most = model.most_explained(shower)
+    for at, parcel in shower.parcels {
+      names = report.thanks(parcel) else continue
+      for name in names.filter(each => not parcel.card.has(each)) {
+        var parcels = copy shower.parcels
+        parcels[at].not_from.push(name)
+        expect model.most_explained(Lists(parcels, shower.promises)) < most
+      }
+    }
+  })
+}
+
+test "nobody is printed beside a parcel that came before they mailed theirs" (start: u64)
+    with scenarios {
+  for_some_seeds(start, seed => {
+    shower = model.any_shower(seed)
+    report = report_on(shower, seed)
+    for parcel in shower.parcels {
+      in_time = shower.promises.filter(promise => {
+        (promise.mailed?.first else parcel.arrived) <= parcel.arrived
+      })
+
+      for names in report.entries(parcel).flat_map(entry => copy entry.choices) {
+        expect names == parcel.card.sorted()
+          or in_time.any(promise => Set.of(names) == Set.of(promise.senders + parcel.card))
+      }
+    }
+  })
+}
+
+test "the thanks for a gift name everyone who shared in it once" (start: u64) with scenarios {
+  for_some_seeds(start, seed => {
+    shower = model.any_shower(seed)
+    report = report_on(shower, seed)
+    best = model.best_explanations(shower)
+    for at, parcel in shower.parcels {
+      names = report.thanks(parcel) else continue
+      for index in Set.of(best.filter_map(explanation => explanation[at])) {
+        for sender in shower.promises[index].senders {
+          expect names.count(name => name == sender) == 1
+        }
+      }
+    }
+  })
+}
+
+// This knows what happened, so it doesn't rest on the model's idea of what fits.
+test "if the lists are true, the real senders are always thanked or offered" (start: u64)
+    with scenarios {
+  for_some_seeds(start, seed => {
+    story = model.true_story(seed)
+    report = report_on(story.lists, seed)
+    for at, parcel in story.lists.parcels {
+      [entry] = report.entries(parcel) else panic("a parcel has one line")
+      expect entry.choices.has(story.sent_by[at])
     }
   })
 }

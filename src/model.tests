@@ -57,6 +57,45 @@ pub fn small_shower(seed: u64) -> Lists {
   Lists(parcels, promises)
 }
 
+// A shower in which each parcel really is a promised gift, and nobody has misremembered.
+pub data TrueStory { lists: Lists, sent_by: List<List<Text>> }
+
+// The parents note only some of what there is to see.
+fn parcel_for(edit rng: random.Rng, promise: Promise, at: Int) -> Parcel {
+  days = promise.mailed else mailed_between(1, 10)
+  mailed_on = rng.between(days.first.day, days.last.day)
+  category = promise.category else "bib"
+  signers = some_of(edit rng, promise.senders, 3)
+  Parcel {
+    row: at + 2,
+    gift: "gift {at}",
+    arrived: january(mailed_on + rng.below(3)),
+    categories: if rng.below(3) == 0 { [] } else { some_of(edit rng, ["quilt"], 4) + [category] },
+    shop: if rng.below(3) == 0 { none } else { promise.shop else "Etsy" },
+    postmark: if rng.below(3) == 0 { january(mailed_on) } else { none },
+    card: if signers.is_empty() { [] } else { signers + some_of(edit rng, ["Tim"], 4) },
+    not_from: some_of(edit rng, guests, 8).filter(name => not promise.senders.has(name)),
+  }
+}
+
+pub fn true_story(seed: u64) -> TrueStory {
+  var rng = random.new(seed), parcels = List<Parcel>(), sent_by = List<List<Text>>()
+  promises = List.filled_by(1 + rng.below(6), index => drawn_promise(edit rng, index))
+  var delivered = promises.filter(_ => rng.below(5) > 0)
+  rng.shuffle(edit delivered)
+  for at, promise in delivered {
+    parcels.push(parcel_for(edit rng, promise, at))
+    sent_by.push(Set.of(promise.senders + parcels[at].card).keys().sorted())
+  }
+
+  TrueStory { lists: Lists(parcels, promises), sent_by }
+}
+
+// Clues that are drawn at random often clash, while a true story has longer chains to deduce.
+pub fn any_shower(seed: u64) -> Lists {
+  if seed % 2 == 0 { small_shower(seed) } else { true_story(seed).lists }
+}
+
 fn clashes(parcel: Parcel, promise: Promise, promises: [Promise]) -> Bool {
   if promise.mailed is some(days) {
     if days.first > parcel.arrived { return true }
@@ -86,6 +125,10 @@ pub fn explanations(lists: Lists) -> List<List<Int?>> {
 }
 
 pub fn explained(explanation: [Int?]) -> Int { explanation.count(promise => promise is not none) }
+
+pub fn most_explained(lists: Lists) -> Int {
+  explanations(lists).map(each => explained(each)).max() else panic("pairing nothing is one")
+}
 
 // These explain the most parcels, and then the most of those whose cards leave no doubt.
 pub fn best_explanations(lists: Lists) -> List<List<Int?>> {

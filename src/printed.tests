@@ -1,0 +1,51 @@
+// Reads the report on a drawn shower, as the parents would. Names come back sorted, in the model's
+// spelling, and as often as they were printed.
+import ./gifts { Parcel }
+import ./written { meant }
+
+pub type Report { sections: Map<Text, List<Text>> }
+
+// `choices` has one list of names for a gift that's thanked, and an empty one for a stranger.
+pub data Entry { is_thanked: Bool, is_deduced: Bool, choices: List<List<Text>> }
+
+pub fn Report.new(text: Str) -> Report {
+  var sections = Map<Text, List<Text>>()
+  for part in text.split_text("\n\n") {
+    lines = part.lines()
+    expect not sections.has(lines[0])
+    sections[lines[0]] = lines[1..].map(line => "{line.trim_prefix("  ")}")
+  }
+
+  Report { sections }
+}
+
+pub fn Report.under(self, heading: Str) -> List<Text> { @sections.get(heading) else [] }
+
+fn names_in(words: Str) -> List<Text> {
+  if words == "someone else" or words == "no promise is left that fits it" { return [] }
+  words.replace(" and ", ", ").split_text(", ").map(name => meant(name)).sorted()
+}
+
+fn label(parcel: Parcel) -> Text { "{parcel.gift} (row {parcel.row})" }
+
+// Returns each line that says who sent the parcel, or who may have.
+pub fn Report.entries(self, parcel: Parcel) -> List<Entry> {
+  var entries = List<Entry>()
+  for line in @under("Thank-you list") {
+    (names, some(ending)) = line.cut_text(": {label(parcel)}") else continue
+    expect ending == "" or ending == ", deduced"
+    entries.push(Entry { is_thanked: true, is_deduced: ending != "", choices: [names_in(names)] })
+  }
+
+  for line in @under("Sender not certain") {
+    words = line.strip_prefix("{label(parcel)}: ") else continue
+    choices = words.split_text("; or ").map(choice => names_in(choice)).sorted()
+    entries.push(Entry { is_thanked: false, is_deduced: false, choices })
+  }
+
+  entries
+}
+
+pub fn Report.thanks(self, parcel: Parcel) -> List<Text>? {
+  (try @entries(parcel).first_where(entry => entry.is_thanked)).choices[0]
+}
