@@ -1,7 +1,9 @@
 // These tests run the real main on a simulated machine.
 import server/scenarios { CommandResult, run_command, start_command, write_file }
+import ./gifts { Promise }
 import ./model
-import ./printed { Report }
+import ./printed { Entry, Expected, Missing, Report }
+import ./samples { january }
 import ./written
 
 fn with_lists(parcels: Str, promises: Str, scene: fn()) {
@@ -236,5 +238,54 @@ test "if the lists are true, the real senders are always thanked or offered" (st
       [entry] = report.entries(parcel) else panic("a parcel has one line")
       expect entry.choices.has(story.sent_by[at])
     }
+  })
+}
+
+test "each parcel has one line, with every possible sender, and a deduced one says so" (start: u64)
+    with scenarios {
+  for_some_seeds(start, seed => {
+    shower = model.any_shower(seed)
+    report = report_on(shower, seed)
+    best = model.best_explanations(shower)
+    for at, parcel in shower.parcels {
+      choices = model.answers(shower, best, at).sorted()
+      is_thanked = choices.size == 1 and choices != [[]]
+      is_deduced = is_thanked and choices[0] != parcel.card.sorted()
+      expect report.entries(parcel) == [Entry { is_thanked, is_deduced, choices }]
+    }
+
+    lines = report.under("Thank-you list") + report.under("Sender not certain")
+    expect lines.count(line => line != "Nobody yet.") == shower.parcels.size
+  })
+}
+
+fn as_printed(promise: Promise) -> Expected {
+  days = promise.mailed else return (promise.senders, none)
+  (
+    promise.senders,
+    if days.first == days.last { "{days.last}" } else { "{days.first} to {days.last}" },
+  )
+}
+
+test "each gift that may not have come is under the right heading" (start: u64) with scenarios {
+  for_some_seeds(start, seed => {
+    shower = model.any_shower(seed)
+    today = 5 + Int(seed % 23)
+    wait = Int(seed % 11)
+    report = report_on(shower, seed, "--today {january(today)} --wait {wait}")
+
+    best = model.best_explanations(shower)
+    var lost = List<Missing>(), too_soon = List<Missing>()
+    for rivals in model.rival_promises(shower, best) {
+      promises = rivals.map(index => copy shower.promises[index])
+      entry =
+        (rivals.count(index => not best[0].has(index)), promises.map(each => as_printed(each)))
+      may_be_in_the_mail =
+        promises.all(each => each.mailed is some(days) and today <= days.last.day + wait)
+      if may_be_in_the_mail { too_soon.push(entry) } else { lost.push(entry) }
+    }
+
+    expect report.missing("May be lost") == lost
+    expect report.missing("Too soon to worry") == too_soon
   })
 }

@@ -130,6 +130,12 @@ pub fn most_explained(lists: Lists) -> Int {
   explanations(lists).map(each => explained(each)).max() else panic("pairing nothing is one")
 }
 
+// Any of these could be what really happened, without the lists being wrong.
+pub fn fullest_explanations(lists: Lists) -> List<List<Int?>> {
+  most = most_explained(lists)
+  explanations(lists).filter(each => explained(each) == most)
+}
+
 // These explain the most parcels, and then the most of those whose cards leave no doubt.
 pub fn best_explanations(lists: Lists) -> List<List<Int?>> {
   signed = List.filled_by(lists.parcels.size, at => at).filter(at => {
@@ -151,4 +157,19 @@ pub fn answers(lists: Lists, best: [List<Int?>], at: Int) -> List<List<Text>> {
     if explanation[at] is some(index) { names.extend(lists.promises[index].senders) }
     names.keys().sorted()
   })).keys()
+}
+
+// Returns the promises that may not have come, in the sets that compete for the same parcels.
+pub fn rival_promises(lists: Lists, best: [List<Int?>]) -> List<List<Int>> {
+  var sets = List
+    .filled_by(lists.promises.size, index => List.filled(1, index))
+    .filter(set => best.any(explanation => not explanation.has(set[0])))
+  for at in 0..lists.parcels.size {
+    wanted = best.filter_map(explanation => explanation[at])
+    joined = sets.filter(set => set.any(index => wanted.has(index))).flat_map(set => copy set)
+    sets.retain(set => not joined.has(set[0]))
+    if not joined.is_empty() { sets.push(joined.sorted()) }
+  }
+
+  sets.sorted()
 }

@@ -49,3 +49,47 @@ pub fn Report.entries(self, parcel: Parcel) -> List<Entry> {
 pub fn Report.thanks(self, parcel: Parcel) -> List<Text>? {
   (try @entries(parcel).first_where(entry => entry.is_thanked)).choices[0]
 }
+
+// A promise's senders, and its mailing days as they're printed.
+pub type Expected = (List<Text>, Text?)
+
+// How many haven't come, and the promises that those are among.
+pub type Missing = (Int, List<Expected>)
+
+fn expected_in(line: Str) -> Expected {
+  (names, some(clues)) = line.trim().cut_text(" (") else panic("a promise has its clues")
+  (_, days) = clues.trim_suffix(")").cut_text("mailing ")
+  (names_in(names), days)
+}
+
+pub fn Report.missing(self, heading: Str) -> List<Missing> {
+  var found = List<Missing>()
+  for line in @under(heading) {
+    if line.strip_prefix("At least ") is some(rest) {
+      found.push((first_number(rest), []))
+    } else if line.starts_with("  ") {
+      found[found.size - 1].1.push(expected_in(line))
+    } else {
+      found.push((1, [expected_in(line)]))
+    }
+  }
+
+  found
+}
+
+fn first_number(words: Str) -> Int { words.cut(' ').0.to_int() else panic("it begins with one") }
+
+pub data Asked { guest: Text, parcels: List<Int>, gain: Int }
+
+// Returns none unless the question is about who sent some of these parcels.
+pub fn Report.question(self, parcels: [Parcel]) -> Asked? {
+  lines = @under("Ask next")
+  if not lines[0].ends_with("alone or with others?") { return none }
+
+  gain = lines.filter_map(line => line.cut_text("adds at least ").1).first() else "0"
+  Asked {
+    guest: meant(lines[0].cut(':').0),
+    parcels: lines.filter_map(line => parcels.find_where(parcel => line == "  {label(parcel)}")),
+    gain: first_number(gain),
+  }
+}

@@ -4,7 +4,7 @@
 // again. A question is as good as its least helpful answer.
 import ./deduction { Findings }
 import ./gifts { Lists }
-import ./matching
+import ./matching { Puzzle }
 
 pub data Question {
   guest: Text,
@@ -17,7 +17,12 @@ type Answer = none_of_them | sent(parcel: Int, promise: Int)
 // How much is known. The greater one has more gifts to thank for, or else fewer open pairings.
 type Progress = (Int, Int)
 
-type Situation { lists: read Lists, options: List<List<Int>>, findings: read Findings }
+type Situation {
+  lists: read Lists,
+  findings: read Findings,
+  options: List<List<Int>>,
+  credible: List<List<Int>>,  // For each parcel, the promises that a guest could say it is.
+}
 
 // `worst` is the least progress that an answer has made so far, so it can only fall.
 type Candidate { guest: Text, parcels: List<Int>, untried: List<Answer>, worst: Progress }
@@ -33,6 +38,19 @@ fn progress_of(findings: Findings) -> Progress {
   }
 
   (thanked, -open_pairings)
+}
+
+// A card only takes a promise ahead of another parcel until a guest says that one is theirs too. So
+// an answer may be any pairing that explains as many gifts, and not just one that's in the report.
+fn Situation.new(lists: Lists, findings: Findings) -> Situation {
+  puzzle = Puzzle {
+    options: lists.options(),
+    goes_first: List.filled(lists.parcels.size, false),
+    promise_count: lists.promises.size,
+  }
+
+  credible = puzzle.leeway(puzzle.best_matching(findings.explanation)).possible
+  Situation { lists, findings, options: puzzle.options, credible }
 }
 
 // Returns none if there's no parcel that the guest may or may not have sent.
@@ -51,8 +69,10 @@ fn Situation.candidate(self, guest: Text) -> Candidate? {
 
     // Only the senders get written down, so two promises from the same people are one answer.
     var seen = Set<List<Text>>()
-    for promise in theirs {
-      if seen.add(@lists.promises[promise].senders) { untried.push(:sent(at, promise)) }
+    for promise in @credible[at] {
+      if is_theirs[promise] and seen.add(@lists.promises[promise].senders) {
+        untried.push(:sent(at, promise))
+      }
     }
   }
 
@@ -88,7 +108,7 @@ fn Situation.progress_after(self, candidate: Candidate, answer: Answer) -> Progr
 
 // Returns none if no parcel is open. A tie goes to the guest who's listed first.
 pub fn most_useful(lists: Lists, findings: Findings) -> Question? {
-  situation = Situation { lists, options: lists.options(), findings }
+  situation = Situation(lists, findings)
   var candidates = lists.guests.filter_map(guest => situation.candidate(guest))
 
   // Only the leader's answers are tried. Once it has none left, nobody can overtake it.

@@ -23,6 +23,15 @@ test "it doesn't ask a guest who's sure to have shared in the parcel" {
     == Question { guest: "Bob", parcels: [0], least_gain: 1 }
 }
 
+test "it allows for a yes to a promise that a card has taken" {
+  // If Di sent the last parcel alone, it's in the same doubt as the first, and nothing is settled.
+  // Any answer from Cy settles at least one of them.
+  parcels = [parcel_of("", ["Di"]), parcel_of("book", ["Di"]), parcel_of("")]
+  promises = [promise_of("", ["Di"]), promise_of("toy", ["Cy", "Di"])]
+  expect question_for(Lists(parcels, promises))
+    == Question { guest: "Cy", parcels: [0, 2], least_gain: 1 }
+}
+
 fn model_progress(lists: Lists) -> (Int, Int) {
   best = model.best_explanations(lists)
   var thanked = 0, open_pairings = 0
@@ -67,15 +76,16 @@ fn replies(lists: Lists, truth: [Int?], guest: Text, asked: [Int]) -> List<Lists
 }
 
 test "matches a model that asks every guest, whatever really happened" (seed: u64) {
-  lists = model.small_shower(seed)
+  lists = model.any_shower(seed)
   best = model.best_explanations(lists)
+  truths = model.fullest_explanations(lists)
   var expected: Question? = none, to_beat = (-1, 0)
   for guest in lists.guests {
     parcels = model_doubts(lists, best, guest)
     if parcels.is_empty() { continue }
 
     outcomes = Set.of(
-      best.flat_map(truth => replies(lists, truth, guest, parcels).map(each => copy each.parcels))
+      truths.flat_map(truth => replies(lists, truth, guest, parcels).map(each => copy each.parcels))
     )
     worst = outcomes.map(each => model_progress(Lists(each, lists.promises))).min()
       else panic("there's an answer")

@@ -1,4 +1,5 @@
 import ./model
+import ./printed { Asked, Report }
 import ./samples { january }
 
 const patience_on_the_20th = Patience { today: january(20), days_in_the_mail: 7 }
@@ -35,6 +36,36 @@ test "every promise that may not have come is reported" (seed: u64) {
   }
 
   expect lines.filter(names => names.size > 0).sorted() == expected.sorted()
+}
+
+// Follows the report's instructions for writing down an answer, which may be a yes to several.
+fn answered(lists: Lists, asked: Asked, truth: [Int?]) -> List<Parcel> {
+  var parcels = copy lists.parcels
+  for at in asked.parcels {
+    if truth[at] is some(index) and lists.promises[index].senders.has(asked.guest) {
+      for name in lists.promises[index].senders { parcels[at].card.push_unique(name) }
+    }
+  }
+
+  if parcels == lists.parcels {
+    for at in asked.parcels { parcels[at].not_from.push(asked.guest) }
+  }
+
+  parcels
+}
+
+fn thanked_count(lists: Lists) -> Int {
+  report = Report(write(lists, patience_on_the_20th))
+  lists.parcels.count(parcel => report.thanks(parcel) is not none)
+}
+
+test "any answer that fits the lists adds as many gifts as the report says" (seed: u64) {
+  lists = model.any_shower(seed)
+  asked = Report(write(lists, patience_on_the_20th)).question(lists.parcels) else return
+  truths = model.fullest_explanations(lists)
+  for parcels in Set.of(truths.map(truth => answered(lists, asked, truth))) {
+    expect thanked_count(Lists(parcels, lists.promises)) >= thanked_count(lists) + asked.gain
+  }
 }
 
 // Returns the names in sorted order, as often as they appear.
