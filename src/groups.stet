@@ -1,4 +1,5 @@
-// Joins what the members of a declared group said into one promise.
+// Gathers the host's rows into promises, and joins what the members of a declared group said.
+import time { Date }
 import ./gifts { Mailing, Promise }
 
 pub table Disagreement | subject: Str {
@@ -25,6 +26,18 @@ spec fn is_mailed_no_earlier(joined: Promise, part: Promise) -> Bool {
   if part.mailed is some(said) { joined.mailed is some(days) and said.first <= days.first }
 }
 
+spec fn allows(promise: Promise, day: Date) -> Bool {
+  if promise.mailed is some(days) { days.first <= day <= days.last }
+}
+
+spec fn keeps_clues(joined: Promise, part: Promise) -> Bool {
+  (part.category is none or joined.category == part.category)
+    and (part.shop is none or joined.shop == part.shop)
+    and if part.mailed is some(said) {
+      joined.mailed is some(days) and said.first <= days.first and days.last <= said.last
+    }
+}
+
 pub fn join(a: Promise, b: Promise) -> Promise {
   // Nobody is dropped from the group or added to it.
   claim if succeeds {
@@ -38,6 +51,20 @@ pub fn join(a: Promise, b: Promise) -> Promise {
     is_mailed_no_earlier(result, a) and is_mailed_no_earlier(result, b)
   }
 
+  // Each clue is kept, and none is made up.
+  claim if succeeds {
+    result.group == a.group and keeps_clues(result, a) and keeps_clues(result, b)
+  }
+
+  claim if succeeds {
+    (result.category == a.category or result.category == b.category)
+      and (result.shop == a.shop or result.shop == b.shop)
+  }
+
+  claim if succeeds {
+    every day: Date { allows(result, day) == (allows(a, day) and allows(b, day)) }
+  }
+
   Promise {
     senders: gifts.each_once(a.senders, b.senders).sorted(),
     group: a.group,
@@ -45,4 +72,66 @@ pub fn join(a: Promise, b: Promise) -> Promise {
     shop: agreed_word(a.shop, b.shop, :shop),
     mailed: agreed_mailing(a.mailed, b.mailed),
   }
+}
+
+// The promise has all of the row's names and clues, and no mailing day that the row rules out.
+pub spec fn includes(promise: Promise, row: Promise) -> Bool {
+  promise.group == row.group
+    and keeps_clues(promise, row)
+    and every name in row.senders { promise.senders.has(name) }
+}
+
+// Each of the promise's names and clues is from one of the rows. It only rules out a mailing day if
+// one of them does.
+spec fn adds_nothing(promise: Promise, rows: [Promise]) -> Bool {
+  (any row in rows { row.category == promise.category })
+    and (any row in rows { row.shop == promise.shop })
+    and (every name in promise.senders {
+      any row in rows { row.senders.has(name) }
+    })
+    and every day: Date {
+      allows(promise, day) or any row in rows { not allows(row, day) }
+    }
+}
+
+// The host's list so far. `rows` has what each row said.
+pub type Gathering {
+  pub readonly promises: List<Promise> = [],
+  pub readonly rows: ProofOnly<List<Promise>> = proof_only([]),
+}
+  // Every row is in a promise.
+  claim every row in @rows {
+    any promise in @promises { includes(promise, row) }
+  }
+
+  // A row with no group is a gift of its own, and a group is one gift.
+  claim @promises.filter(each => each.group is none) == @rows.filter(each => each.group is none)
+  claim every b in 0..@promises.size {
+    every a in 0..b {
+      @promises[a].group is none or @promises[a].group != @promises[b].group
+    }
+  }
+
+  // A group has nobody from any other row, and no clue that could wrongly rule a parcel out.
+  claim every promise in @promises {
+    adds_nothing(promise, @rows.filter(row => row.group == promise.group))
+  }
+
+pub fn Gathering.new() -> Gathering {
+  claim result.rows.is_empty()
+
+  Gathering {}
+}
+
+// Rows that name the same group become one promise, in the place of the first.
+pub fn Gathering.add(edit self, row: Promise) {
+  claim if succeeds { @rows == old @rows + [row] }
+
+  if row.group is not none and @promises.find_where(each => each.group == row.group) is some(at) {
+    @promises[at] = join(@promises[at], row)
+  } else {
+    @promises.push(row)
+  }
+
+  @rows = proof_only(@rows + [row])
 }

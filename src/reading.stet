@@ -96,20 +96,15 @@ pub fn Reader.parcels(edit self, text: Str) -> List<Parcel> {
   sheet.read(text, parcel_columns).map(row => @parcel(row))
 }
 
-// Rows that name the same group become one promise, in the place of the first.
 pub fn Reader.promises(edit self, text: Str) -> List<Promise> {
-  var promises = List<Promise>()
+  var gathering = groups.Gathering()
   for row in sheet.read(text, promise_columns) {
     promise = @promise(row)
-    if promise.group is some(group)
-        and promises.find_where(each => each.group == group) is some(at) {
-      promises[at] = groups.join(promises[at], promise) catch e {
-        fail row.mistake("an earlier row gives the group \"{group}\" a different {e.subject}")
-      }
-    } else {
-      promises.push(promise)
+    gathering.add(promise) catch e {
+      group = promise.group else panic("only the rows of a group can disagree")
+      fail row.mistake("an earlier row gives the group \"{group}\" a different {e.subject}")
     }
   }
 
-  promises
+  gathering.promises
 }
