@@ -30,12 +30,16 @@ spec fn allows(promise: Promise, day: Date) -> Bool {
   if promise.mailed is some(days) { days.first <= day <= days.last }
 }
 
+pub spec fn is_mailed_within(joined: Mailing?, part: Mailing?) -> Bool {
+  if part is some(said) {
+    joined is some(days) and said.first <= days.first and days.last <= said.last
+  }
+}
+
 spec fn keeps_clues(joined: Promise, part: Promise) -> Bool {
   (part.category is none or joined.category == part.category)
     and (part.shop is none or joined.shop == part.shop)
-    and if part.mailed is some(said) {
-      joined.mailed is some(days) and said.first <= days.first and days.last <= said.last
-    }
+    and is_mailed_within(joined.mailed, part.mailed)
 }
 
 pub fn join(a: Promise, b: Promise) -> Promise {
@@ -109,6 +113,13 @@ pub type Gathering {
   claim every b in 0..@promises.size {
     every a in 0..b {
       @promises[a].group is none or @promises[a].group != @promises[b].group
+    }
+  }
+
+  // Nobody is in a promise who isn't in a row.
+  claim every promise in @promises {
+    every name in promise.senders {
+      any row in @rows { row.senders.has(name) }
     }
   }
 

@@ -2,7 +2,7 @@
 import time { Date }
 import unicode
 import ./gifts { Mailing, Parcel, Promise }
-import ./groups
+import ./groups { Gathering }
 import ./sheet { Columns, Row }
 
 const parcel_columns = Columns {
@@ -18,11 +18,51 @@ const promise_columns = Columns {
 // Gives each name, category, shop and group the spelling that it had first, so that "ann" is "Ann".
 // Both sheets have to be read by the same Reader.
 pub type Reader { spellings: Map<(Kind, Text), Text> }
+  claim every entry, word in @spellings { key_of(word) == entry.1 }
+  claim every method { @remembers(old self) }
+
 type Kind = name | category | shop | group
+
+// This is for claims, and is only optional because a proof can't know that it returns.
+fn key_of(word: Str) -> Text? { unicode.name_key(word) }
+
+spec fn is_same_word(a: Text, b: Text) -> Bool { key_of(a) is not none and key_of(a) == key_of(b) }
+
+spec fn has_each_word(words: [Text], wanted: [Text]) -> Bool {
+  every each in wanted {
+    any word in words { is_same_word(word, each) }
+  }
+}
+
+spec fn are_same_words(a: [Text], b: [Text]) -> Bool { has_each_word(a, b) and has_each_word(b, a) }
+
+// The name has the one spelling that this Reader keeps for it.
+spec fn Reader.knows(self, name: Text) -> Bool {
+  opaque
+  key_of(name) is some(key) and @spellings.get((Kind.name, key)) == name
+}
+
+spec fn Reader.knows_all(self, names: [Text]) -> Bool {
+  every name in names { @knows(name) }
+}
+
+spec fn Reader.remembers(self, earlier: Reader) -> Bool {
+  every name: Text {
+    if earlier.knows(name) { @knows(name) }
+  }
+}
+
+// So a guest can't turn into two, and be thanked twice or not be recognized on a card.
+pub proof fn a_name_has_one_spelling(reader: Reader, a: Text, b: Text) {
+  require reader.knows(a), reader.knows(b)
+  claim is_same_word(a, b) == (a == b)
+}
 
 pub fn Reader.new() -> Reader { Reader { spellings: Map() } }
 
 fn Reader.spell(edit self, kind: Kind, word: Str) -> Text {
+  claim is_same_word(result, word) and if kind == :name { @knows(result) }
+
   @spellings.get_or_insert((kind, unicode.name_key(word)), word)
 }
 
@@ -31,8 +71,18 @@ fn Reader.word(edit self, kind: Kind, row: Row, column: Str) -> Text? {
 }
 
 fn Reader.words(edit self, kind: Kind, row: Row, column: Str) -> List<Text> {
+  claim are_same_words(result, row.items(column))
+  claim if kind == :name { @knows_all(result) }
+
+  items = row.items(column)
   var words = List<Text>()
-  for item in row.items(column) { words.push_unique(@spell(kind, item)) }
+  for at, item in items {
+    invariant are_same_words(words, items[..at]) and if kind == :name { @knows_all(words) }
+    invariant @remembers(old self)
+
+    words.push_unique(@spell(kind, item))
+  }
+
   words
 }
 
@@ -42,18 +92,46 @@ fn date_in(row: Row, column: Str) -> Date? {
 }
 
 fn parse_mailing(text: Str) -> Mailing? {
+  claim if Date.parse(text) is some(day) {
+    result is some(days) and days.first == day and days.last == day
+  }
+
+  claim if text.lower_ascii().strip_prefix("week of ") is some(rest) and result is some(days) {
+    Date.parse(rest) == days.first and days.first.plus_days(6) == days.last
+  }
+
   if Date.parse(text) is some(day) { return Mailing { first: day, last: day } }
   first = try Date.parse(try text.lower_ascii().strip_prefix("week of "))
   Mailing { first, last: try first.plus_days(6) }
 }
 
 fn mailing_in(row: Row) -> Mailing? {
+  // A date that can't be read is refused, and never taken for a blank.
+  claim if succeeds {
+    if row.item("mailed") is some(cell) {
+      result is not none and result == parse_mailing(cell)
+    } else {
+      result is none
+    }
+  }
+
   text = try row.item("mailed")
   parse_mailing(text)
     else fail row.mistake("\"{text}\" isn't a date like 2027-01-04 or week of 2027-01-04")
 }
 
+spec fn is_parcel_in(row: Row, parcel: Parcel) -> Bool {
+  opaque
+  parcel.row == row.number
+    and date_in(row, "arrived") returns day
+    and day == parcel.arrived
+    and (if row.items("from") returns names { are_same_words(parcel.card, names) })
+}
+
 fn Reader.parcel(edit self, row: Row) -> Parcel {
+  claim if succeeds { is_parcel_in(row, result) }
+  claim if succeeds { @knows_all(result.card) }
+
   gift = row.text("gift")
   if gift.is_empty() { fail row.mistake("\"gift\" has to say what came") }
 
@@ -79,8 +157,24 @@ fn Reader.parcel(edit self, row: Row) -> Parcel {
   parcel
 }
 
+spec fn is_promise_in(row: Row, promise: Promise) -> Bool {
+  opaque
+  (if row.items("from") returns names { are_same_words(promise.senders, names) })
+    and mailing_in(row) returns days
+    and promise.mailed == days
+}
+
 fn Reader.promise(edit self, row: Row) -> Promise {
-  senders = @words(:name, row, "from").sorted()
+  claim if succeeds { is_promise_in(row, result) }
+  claim if succeeds { @knows_all(result.senders) }
+
+  names = @words(:name, row, "from")
+  spec written = names
+  senders = names.sorted()
+  prove every name in written { senders.has(name) }
+  prove every name in senders { written.has(name) }
+  prove are_same_words(senders, row.items("from"))
+  prove @knows_all(senders)
   if senders.is_empty() { fail row.mistake("\"from\" needs a name") }
 
   Promise {
@@ -93,16 +187,90 @@ fn Reader.promise(edit self, row: Row) -> Promise {
 }
 
 pub fn Reader.parcels(edit self, text: Str) -> List<Parcel> {
-  sheet.read(text, parcel_columns).map(row => @parcel(row))
+  // Each row is a parcel, with its day and the names on its card.
+  claim if succeeds {
+    rows = sheet.read(text, parcel_columns)
+    result.size == rows.size and every at, row in rows { is_parcel_in(row, result[at]) }
+  }
+
+  claim if succeeds {
+    every parcel in result { @knows_all(parcel.card) }
+  }
+
+  rows = sheet.read(text, parcel_columns)
+  var parcels = List<Parcel>()
+  for done, row in rows {
+    invariant parcels.size == done and every at in 0..done { is_parcel_in(rows[at], parcels[at]) }
+    invariant every parcel in parcels { @knows_all(parcel.card) }
+    invariant @remembers(old self)
+
+    parcels.push(@parcel(row))
+  }
+
+  parcels
 }
 
-pub fn Reader.promises(edit self, text: Str) -> List<Promise> {
-  var gathering = groups.Gathering()
-  for row in sheet.read(text, promise_columns) {
+fn Reader.gather(edit self, rows: [Row]) -> Gathering {
+  claim if succeeds {
+    result.rows.size == rows.size and every at, row in rows { is_promise_in(row, result.rows[at]) }
+  }
+
+  claim if succeeds {
+    every said in result.rows { @knows_all(said.senders) }
+  }
+
+  var gathering = Gathering()
+  for done, row in rows {
+    invariant gathering.rows.size == done
+      and every at in 0..done { is_promise_in(rows[at], gathering.rows[at]) }
+    invariant every said in gathering.rows { @knows_all(said.senders) }
+    invariant @remembers(old self)
+
     promise = @promise(row)
     gathering.add(promise) catch e {
       group = promise.group else panic("only the rows of a group can disagree")
       fail row.mistake("an earlier row gives the group \"{group}\" a different {e.subject}")
+    }
+  }
+
+  gathering
+}
+
+// The promise has all of the row's names, and keeps within its mailing days.
+spec fn accounts_for(promise: Promise, row: Row) -> Bool {
+  opaque
+  (if row.items("from") returns names { has_each_word(promise.senders, names) })
+    and mailing_in(row) returns days
+    and groups.is_mailed_within(promise.mailed, days)
+}
+
+proof fn a_row_is_accounted_for(row: Row, said: Promise, promise: Promise) {
+  require is_promise_in(row, said), groups.includes(promise, said)
+  claim accounts_for(promise, row)
+}
+
+pub fn Reader.promises(edit self, text: Str) -> List<Promise> {
+  // No row of the host's list is lost.
+  claim if succeeds {
+    every row in sheet.read(text, promise_columns) {
+      any promise in result { accounts_for(promise, row) }
+    }
+  }
+
+  claim if succeeds {
+    every promise in result { @knows_all(promise.senders) }
+  }
+
+  rows = sheet.read(text, promise_columns)
+  gathering = @gather(rows)
+  prove every at, row in rows {
+    any promise in gathering.promises { accounts_for(promise, row) }
+  } by {
+    said = gathering.rows[at]
+    prove every promise in gathering.promises {
+      if groups.includes(promise, said) { accounts_for(promise, row) }
+    } by {
+      a_row_is_accounted_for(row, said, promise)
     }
   }
 
