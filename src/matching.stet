@@ -98,37 +98,65 @@ pub fn Puzzle.best_matching(self, hint: [Int?] = []) -> Matching {
 // Three more nodes close the chains that have ends. One holds the unused promises, and accepts any
 // parcel's in exchange. The other two, one for each round, let a parcel give up its promise so that
 // an unpaired parcel of the same round gets one.
+//
+// Nodes that are on a cycle together have the same number here, and no edge leads to a higher one.
+pub data Rings {
+  of_parcel: List<Int>,
+  of_holder: List<Int>,  // For each promise.
+  of_unused: Int,
+  of_first_bench: Int,
+  of_second_bench: Int,
+}
+
+pub fn Puzzle.rings(self, best: Matching) -> Rings {
+  count = @options.size
+  (unused, first_bench, second_bench) = (count, count + 1, count + 2)
+  holder_of = best.parcel_of.map(holder => holder else unused)
+  bench_of = @goes_first.map(is_first => if is_first { first_bench } else { second_bench })
+
+  swaps = Graph.filled_by(count + 3, (edit edges, node) => {
+    if node < count {
+      for promise in @options[node] { edges.add(holder_of[promise]) }
+      edges.add(bench_of[node])
+    } else {
+      for parcel, promise in best.promise_of {
+        if node == if promise is none { bench_of[parcel] } else { unused } { edges.add(parcel) }
+      }
+
+      // These only put the three in order. A cycle through one would make a better matching.
+      if node == unused { edges.add(second_bench) }
+      if node == second_bench { edges.add(first_bench) }
+    }
+  })
+
+  ring_of = swaps.strongly_connected_components().labels.map(label => Int(label))
+  Rings {
+    of_parcel: ring_of[..count],
+    of_holder: holder_of.map(holder => ring_of[holder]),
+    of_unused: ring_of[unused],
+    of_first_bench: ring_of[first_bench],
+    of_second_bench: ring_of[second_bench],
+  }
+}
+
+pub fn Rings.of_bench(self, goes_first: Bool) -> Int {
+  if goes_first { @of_first_bench } else { @of_second_bench }
+}
+
 pub fn Puzzle.leeway(self, best: Matching) -> Leeway {
   claim result.possible.size == @options.size
   claim every parcel, possible in result.possible {
     every promise in possible { @options[parcel].has(promise) }
   }
 
-  count = @options.size
-  unused = count
-  holder_of = best.parcel_of.map(holder => holder else unused)
-  bench_of = @goes_first.map(is_first => if is_first { count + 1 } else { count + 2 })
-
-  swaps = Graph.filled_by(count + 3, (edit edges, node) => {
-    if node < count {
-      for promise in @options[node] { edges.add(holder_of[promise]) }
-      if best.promise_of[node] is not none { edges.add(bench_of[node]) }
-    } else {
-      for parcel, promise in best.promise_of {
-        if node == if promise is none { bench_of[parcel] } else { unused } { edges.add(parcel) }
-      }
-    }
-  })
-
-  ring_of = swaps.strongly_connected_components().labels
-
+  rings = @rings(best)
   Leeway {
-    possible: List.filled_by(count, parcel => {
-      @options[parcel].filter(promise => ring_of[holder_of[promise]] == ring_of[parcel])
+    possible: List.filled_by(@options.size, parcel => {
+      @options[parcel].filter(promise => rings.of_holder[promise] == rings.of_parcel[parcel])
     }),
-    may_be_unexplained: List.filled_by(count, parcel => {
-      best.promise_of[parcel] is none or ring_of[parcel] == ring_of[bench_of[parcel]]
+    may_be_unexplained: List.filled_by(@options.size, parcel => {
+      rings.of_parcel[parcel] == rings.of_bench(@goes_first[parcel])
     }),
-    may_be_missing: holder_of.map(holder => ring_of[holder] == ring_of[unused]),
+    may_be_missing: rings.of_holder.map(ring => ring == rings.of_unused),
   }
 }
