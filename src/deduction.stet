@@ -1,7 +1,9 @@
 // Decides, for each parcel, whether its senders are known.
 import ./cover
+import ./explanations { has_every_sender, is_best, is_certain, is_explanation, signed_flags }
 import ./gifts { Lists, Parcel, Promise, each_once, is_mailed_too_late }
 import ./matching { Leeway, Puzzle }
+import ./prices
 
 pub type Verdict =
   | on_card       // The card names all of its senders.
@@ -33,7 +35,8 @@ fn verdict_on(
   may_be_unexplained: Bool,
 ) -> Verdict {
   claim if result is :deduced(index) { possible.has(index) }
-  claim if result is :on_card { leaves_nobody_out(parcel, promises, possible) }
+  claim if result is :mystery { parcel.card.is_empty() }
+  claim if result is :on_card | :mystery { leaves_nobody_out(parcel, promises, possible) }
 
   if possible.all(index => card_names_everyone(parcel, promises[index])) {
     return if parcel.card.is_empty() { :mystery } else { :on_card }
@@ -42,6 +45,29 @@ fn verdict_on(
   first = possible[0]
   is_unanimous = possible.all(index => promises[index].senders == promises[first].senders)
   if is_unanimous and not may_be_unexplained { :deduced(first) } else { :open }
+}
+
+// Once Ann's book has come with her card, her promise can't explain a second book. A card that may
+// be one member's signature on a group gift doesn't go first, since the rest of the group would
+// then be named on a guess.
+fn puzzle_of(parcels: [Parcel], promises: [Promise], take options: List<List<Int>>) -> Puzzle {
+  goes_first = List.filled_by(parcels.size, at => {
+    options[at].all(index => card_names_everyone(parcels[at], promises[index]))
+  })
+
+  Puzzle { options, goes_first, promise_count: promises.size }
+}
+
+spec fn is_puzzle_of(lists: Lists, puzzle: Puzzle) -> Bool {
+  lists.are_options(puzzle.options)
+    and puzzle.goes_first == signed_flags(lists)
+    and puzzle.promise_count == lists.promises.size
+}
+
+fn whole_puzzle(lists: Lists) -> Puzzle {
+  claim is_puzzle_of(lists, result)
+
+  puzzle_of(lists.parcels, lists.promises, lists.options())
 }
 
 // `options` has the promises that each parcel fits, and `hint` is as for `best_matching`.
@@ -63,20 +89,17 @@ pub fn weigh(
   }
 
   claim every at, verdict in result.verdicts {
-    if verdict is :on_card {
+    if verdict is :on_card | :mystery {
       at < result.leeway.possible.size
         and leaves_nobody_out(parcels[at], promises, result.leeway.possible[at])
     }
   }
 
-  // Once Ann's book has come with her card, her promise can't explain a second book. A card that
-  // may be one member's signature on a group gift doesn't go first, since the rest of the group
-  // would then be named on a guess.
-  goes_first = List.filled_by(parcels.size, at => {
-    options[at].all(index => card_names_everyone(parcels[at], promises[index]))
-  })
+  claim every at, verdict in result.verdicts {
+    if verdict is :mystery { parcels[at].card.is_empty() }
+  }
 
-  puzzle = Puzzle { options, goes_first, promise_count: promises.size }
+  puzzle = puzzle_of(parcels, promises, options)
   best = puzzle.best_matching(hint)
   leeway = puzzle.leeway(best)
   verdicts = List.filled_by(parcels.size, at => {
@@ -84,29 +107,6 @@ pub fn weigh(
   })
 
   Findings { explanation: best.promise_of, leeway, verdicts }
-}
-
-// An explanation gives each parcel a promise that it fits, or none, and uses no promise twice.
-spec fn is_explanation(lists: Lists, pairs: [Int?]) -> Bool {
-  pairs.size == lists.parcels.size
-    and cover.uses_no_promise_twice(pairs)
-    and every at in 0..pairs.size {
-      if pairs[at] is some(index) { lists.could_pair(lists.parcels[at], index) }
-    }
-}
-
-spec fn is_from(promises: [Promise], promise: Int?, senders: [Text]) -> Bool {
-  promise is some(index) and 0 <= index < promises.size and promises[index].senders == senders
-}
-
-// Ruling out that these senders sent the parcel at `at` leaves fewer than `count` explained.
-spec fn is_certain(lists: Lists, at: Int, senders: [Text], count: Int) -> Bool {
-  every other: List<Int?> {
-    if is_explanation(lists, other)
-        and not is_from(lists.promises, other.get(at) else none, senders) {
-      cover.pair_count(other) < count
-    }
-  }
 }
 
 fn confirms_certainty(
@@ -130,7 +130,24 @@ fn confirms_certainty(
   cover.always_has_fewer_than(puzzle, matching.pair_count(found), found)
 }
 
-// The search isn't proved, so this confirms each of its certain answers, and panics at a wrong one.
+// Each pairing, unexplained parcel and missing gift of every best explanation is in the leeway.
+pub spec fn hides_nothing(lists: Lists, leeway: Leeway) -> Bool {
+  leeway.may_be_missing.size == lists.promises.size and every pairs: List<Int?> {
+    if is_best(lists, pairs) { prices.is_within(leeway, pairs) }
+  }
+}
+
+fn confirms_search(lists: Lists, puzzle: Puzzle, findings: Findings) -> Bool {
+  proved require is_puzzle_of(lists, puzzle)
+  claim if result {
+    is_best(lists, findings.explanation) and hides_nothing(lists, findings.leeway)
+  }
+
+  cover.confirms_matching(puzzle.options, findings.explanation)
+    and prices.confirms_leeway(puzzle, findings.explanation, findings.leeway)
+}
+
+// The search isn't proved, so this confirms its answers, and panics at a wrong one.
 pub fn deduce(lists: Lists) -> Findings {
   claim result.verdicts.size == lists.parcels.size and is_explanation(lists, result.explanation)
   claim every at, verdict in result.verdicts {
@@ -143,6 +160,18 @@ pub fn deduce(lists: Lists) -> Findings {
     if verdict is :on_card {
       at < result.leeway.possible.size
         and leaves_nobody_out(lists.parcels[at], lists.promises, result.leeway.possible[at])
+    }
+  }
+
+  claim is_best(lists, result.explanation) and hides_nothing(lists, result.leeway)
+
+  // Nobody who may have shared in a gift is passed over, whichever promises the search came upon.
+  claim every at, verdict in result.verdicts {
+    match verdict {
+      :on_card => has_every_sender(lists, at, lists.parcels[at].card)
+      :deduced(index) => has_every_sender(lists, at, lists.promises[index].senders)
+      :mystery => lists.parcels[at].card.is_empty() and has_every_sender(lists, at, [])
+      :open => true
     }
   }
 
@@ -159,16 +188,16 @@ pub fn deduce(lists: Lists) -> Findings {
     }
   }
 
-  options = lists.options()
-  findings = weigh(lists.parcels, lists.promises, options)
-  if not cover.confirms_matching(options, findings.explanation) {
-    panic("the search returns a matching")
+  puzzle = whole_puzzle(lists)
+  findings = weigh(lists.parcels, lists.promises, puzzle.options)
+  if not confirms_search(lists, puzzle, findings) {
+    panic("the search finds a best matching, and all that varies among them")
   }
 
   for at, verdict in findings.verdicts {
     :deduced(index) = verdict else continue
     senders = lists.promises[index].senders
-    if not confirms_certainty(lists, options, findings.explanation, at, senders) {
+    if not confirms_certainty(lists, puzzle.options, findings.explanation, at, senders) {
       panic("a sender who's in every best matching has a cover to show for it")
     }
   }

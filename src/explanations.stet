@@ -1,0 +1,64 @@
+// What "certain" and "possible" mean, in terms of every way to explain the parcels. It's only for
+// claims, and knows nothing of how the program searches.
+import ./cover { pair_count }
+import ./gifts { Lists, Parcel, Promise }
+import ./prices
+
+// An explanation gives each parcel a promise that it fits, or none, and uses no promise twice.
+pub spec fn is_explanation(lists: Lists, pairs: [Int?]) -> Bool {
+  pairs.size == lists.parcels.size
+    and cover.uses_no_promise_twice(pairs)
+    and every at in 0..pairs.size {
+      if pairs[at] is some(index) { lists.could_pair(lists.parcels[at], index) }
+    }
+}
+
+spec fn is_from(promises: [Promise], promise: Int?, senders: [Text]) -> Bool {
+  promise is some(index) and 0 <= index < promises.size and promises[index].senders == senders
+}
+
+// Ruling out that these senders sent the parcel at `at` leaves fewer than `count` explained.
+pub spec fn is_certain(lists: Lists, at: Int, senders: [Text], count: Int) -> Bool {
+  every other: List<Int?> {
+    if is_explanation(lists, other)
+        and not is_from(lists.promises, other.get(at) else none, senders) {
+      pair_count(other) < count
+    }
+  }
+}
+
+// The card names all the senders of each promise that the parcel fits.
+pub spec fn is_signed(lists: Lists, parcel: Parcel) -> Bool {
+  every index, promise in lists.promises {
+    if lists.could_pair(parcel, index) {
+      every name in promise.senders { parcel.card.has(name) }
+    }
+  }
+}
+
+pub spec fn signed_flags(lists: Lists) -> [Bool] {
+  lists.parcels.map(parcel => is_signed(lists, parcel))
+}
+
+// No other explanation has more parcels, or as many and more of the signed ones.
+pub spec fn is_best(lists: Lists, pairs: [Int?]) -> Bool {
+  is_explanation(lists, pairs) and every other: List<Int?> {
+    if is_explanation(lists, other) { not prices.is_better(signed_flags(lists), other, pairs) }
+  }
+}
+
+// This explanation pairs the parcel at `at` with a promise that the guest shared in.
+pub spec fn has_sender(lists: Lists, pairs: [Int?], at: Int, guest: Text) -> Bool {
+  pairs.get(at) is some(some(index))
+    and lists.promises.get(index) is some(promise)
+    and promise.senders.has(guest)
+}
+
+// No best explanation gives the parcel at `at` a sender who isn't among these.
+pub spec fn has_every_sender(lists: Lists, at: Int, names: [Text]) -> Bool {
+  every pairs: List<Int?> {
+    every guest: Text {
+      if is_best(lists, pairs) and has_sender(lists, pairs, at, guest) { names.has(guest) }
+    }
+  }
+}
