@@ -26,9 +26,15 @@ pub fn confirms_matching(options: [List<Int>], pairs: [Int?]) -> Bool {
   claim if result { is_matching(options, pairs) }
 
   if pairs.size != options.size { return false }
+  var used = Set<Int>()
   for at, pair in pairs {
+    invariant is_matching(options[..at], pairs[..at])
+    invariant every earlier in pairs[..at] {
+      if earlier is some(promise) { used.has(promise) }
+    }
+
     promise = pair else continue
-    if not options[at].has(promise) or pairs[..at].has(pair) { return false }
+    if not options[at].has(promise) or not used.add(promise) { return false }
   }
 
   true

@@ -1,6 +1,9 @@
 // Decides, for each parcel, whether its senders are known.
 import ./cover
-import ./explanations { has_every_sender, is_best, is_certain, is_explanation, signed_flags }
+import ./doubt
+import ./explanations {
+  has_every_sender, is_best, is_certain, is_explanation, is_in_doubt, is_puzzle_of,
+}
 import ./gifts { Lists, Parcel, Promise, each_once, is_mailed_too_late }
 import ./matching { Leeway, Puzzle }
 import ./prices
@@ -58,13 +61,7 @@ fn puzzle_of(parcels: [Parcel], promises: [Promise], take options: List<List<Int
   Puzzle { options, goes_first, promise_count: promises.size }
 }
 
-spec fn is_puzzle_of(lists: Lists, puzzle: Puzzle) -> Bool {
-  lists.are_options(puzzle.options)
-    and puzzle.goes_first == signed_flags(lists)
-    and puzzle.promise_count == lists.promises.size
-}
-
-fn whole_puzzle(lists: Lists) -> Puzzle {
+pub fn whole_puzzle(lists: Lists) -> Puzzle {
   claim is_puzzle_of(lists, result)
 
   puzzle_of(lists.parcels, lists.promises, lists.options())
@@ -175,6 +172,11 @@ pub fn deduce(lists: Lists) -> Findings {
     }
   }
 
+  // A parcel is only left open if elimination can't name its senders.
+  claim every at, verdict in result.verdicts {
+    if verdict is :open { is_in_doubt(lists, result.explanation, at) }
+  }
+
   // No parcel is paired with a promise that was mailed after it arrived, for certain or possibly.
   claim every at, verdict in result.verdicts {
     if verdict is :deduced(index) {
@@ -199,6 +201,13 @@ pub fn deduce(lists: Lists) -> Findings {
     senders = lists.promises[index].senders
     if not confirms_certainty(lists, puzzle.options, findings.explanation, at, senders) {
       panic("a sender who's in every best matching has a cover to show for it")
+    }
+  }
+
+  for at, verdict in findings.verdicts {
+    if verdict is not :open { continue }
+    if not doubt.confirms_doubt(lists, puzzle, findings.explanation, findings.leeway, at) {
+      panic("an open parcel has other senders in some best matching")
     }
   }
 

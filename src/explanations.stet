@@ -2,6 +2,7 @@
 // claims, and knows nothing of how the program searches.
 import ./cover { pair_count }
 import ./gifts { Lists, Parcel, Promise }
+import ./matching { Puzzle }
 import ./prices
 
 // An explanation gives each parcel a promise that it fits, or none, and uses no promise twice.
@@ -61,4 +62,25 @@ pub spec fn has_every_sender(lists: Lists, at: Int, names: [Text]) -> Bool {
       if is_best(lists, pairs) and has_sender(lists, pairs, at, guest) { names.has(guest) }
     }
   }
+}
+
+// The guest isn't on the card, and shared in the parcel in just one of the two explanations.
+pub spec fn disagree_on(lists: Lists, at: Int, guest: Text, one: [Int?], other: [Int?]) -> Bool {
+  lists.parcels.get(at) is some(parcel)
+    and not parcel.card.has(guest)
+    and has_sender(lists, one, at, guest) != has_sender(lists, other, at, guest)
+}
+
+// Some best explanation gives the parcel at `at` other senders than `found` does.
+pub spec fn is_in_doubt(lists: Lists, found: [Int?], at: Int) -> Bool {
+  any other: List<Int?> {
+    is_best(lists, other) and any guest: Text { disagree_on(lists, at, guest, found, other) }
+  }
+}
+
+// The puzzle has just the lists' options, and the signed parcels go first.
+pub spec fn is_puzzle_of(lists: Lists, puzzle: Puzzle) -> Bool {
+  lists.are_options(puzzle.options)
+    and puzzle.goes_first == signed_flags(lists)
+    and puzzle.promise_count == lists.promises.size
 }
