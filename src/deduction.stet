@@ -31,6 +31,10 @@ spec fn leaves_nobody_out(parcel: Parcel, promises: [Promise], possible: [Int]) 
   }
 }
 
+spec fn adds_to_card(parcel: Parcel, promises: [Promise], index: Int) -> Bool {
+  promises.get(index) is some(promise) and any name in promise.senders { not parcel.card.has(name) }
+}
+
 fn verdict_on(
   parcel: Parcel,
   promises: [Promise],
@@ -38,6 +42,7 @@ fn verdict_on(
   may_be_unexplained: Bool,
 ) -> Verdict {
   claim if result is :deduced(index) { possible.has(index) }
+  claim if result is :deduced(index) { adds_to_card(parcel, promises, index) }
   claim if result is :mystery { parcel.card.is_empty() }
   claim if result is :on_card | :mystery { leaves_nobody_out(parcel, promises, possible) }
 
@@ -93,7 +98,11 @@ pub fn weigh(
   }
 
   claim every at, verdict in result.verdicts {
-    if verdict is :mystery { parcels[at].card.is_empty() }
+    match verdict {
+      :mystery => parcels[at].card.is_empty()
+      :deduced(index) => adds_to_card(parcels[at], promises, index)
+      :on_card | :open => true
+    }
   }
 
   puzzle = puzzle_of(parcels, promises, options)
@@ -144,6 +153,21 @@ fn confirms_search(lists: Lists, puzzle: Puzzle, findings: Findings) -> Bool {
     and prices.confirms_leeway(puzzle, findings.explanation, findings.leeway)
 }
 
+// What a verdict says about all of the best explanations, whichever of them the search came upon.
+pub spec fn is_justified(lists: Lists, found: [Int?], at: Int, verdict: Verdict) -> Bool {
+  lists.parcels.get(at) is some(parcel) and match verdict {
+    :on_card => has_every_sender(lists, at, parcel.card)
+    :deduced(index) => {
+      lists.promises.get(index) is some(promise)
+        and adds_to_card(parcel, lists.promises, index)
+        and has_every_sender(lists, at, promise.senders)
+        and is_certain(lists, at, promise.senders, cover.pair_count(found))
+    }
+    :open => is_in_doubt(lists, found, at)
+    :mystery => parcel.card.is_empty() and has_every_sender(lists, at, [])
+  }
+}
+
 // The search isn't proved, so this confirms its answers, and panics at a wrong one.
 pub fn deduce(lists: Lists) -> Findings {
   claim result.verdicts.size == lists.parcels.size and is_explanation(lists, result.explanation)
@@ -162,19 +186,8 @@ pub fn deduce(lists: Lists) -> Findings {
 
   claim is_best(lists, result.explanation) and hides_nothing(lists, result.leeway)
 
-  // Nobody who may have shared in a gift is passed over, whichever promises the search came upon.
   claim every at, verdict in result.verdicts {
-    match verdict {
-      :on_card => has_every_sender(lists, at, lists.parcels[at].card)
-      :deduced(index) => has_every_sender(lists, at, lists.promises[index].senders)
-      :mystery => lists.parcels[at].card.is_empty() and has_every_sender(lists, at, [])
-      :open => true
-    }
-  }
-
-  // A parcel is only left open if elimination can't name its senders.
-  claim every at, verdict in result.verdicts {
-    if verdict is :open { is_in_doubt(lists, result.explanation, at) }
+    is_justified(lists, result.explanation, at, verdict)
   }
 
   // No parcel is paired with a promise that was mailed after it arrived, for certain or possibly.

@@ -55,6 +55,15 @@ pub spec fn has_sender(lists: Lists, pairs: [Int?], at: Int, guest: Text) -> Boo
     and promise.senders.has(guest)
 }
 
+// Ruling out that the guest shared in the parcel at `at` leaves fewer than `count` explained.
+pub spec fn is_needed(lists: Lists, at: Int, guest: Text, count: Int) -> Bool {
+  every other: List<Int?> {
+    if is_explanation(lists, other) and not has_sender(lists, other, at, guest) {
+      pair_count(other) < count
+    }
+  }
+}
+
 // No best explanation gives the parcel at `at` a sender who isn't among these.
 pub spec fn has_every_sender(lists: Lists, at: Int, names: [Text]) -> Bool {
   every pairs: List<Int?> {

@@ -2,6 +2,7 @@
 import ./deduction { Findings }
 import ./gifts { Lists, Mailing, Parcel, Promise }
 import ./missing { Patience, Shortfall }
+import ./outline { Outline, Thanks }
 import ./question { Question }
 
 // Writes "Ann", "Ann and Bob" or "Ann, Bob and Cy".
@@ -35,16 +36,12 @@ fn section(title: Str, lines: [Text]) -> Text? {
   "{title}\n{lines.map(line => "  {line}\n").join("")}"
 }
 
-fn thank_you_lines(lists: Lists, findings: Findings) -> List<Text> {
-  var lines = List<Text>()
-  for at, parcel in lists.parcels {
-    verdict = findings.verdicts[at]
-    names = deduction.thanks(parcel, lists.promises, verdict) else continue
-    how = if verdict is :deduced(_) { ", deduced" } else { "" }
-    lines.push("{in_words(names)}: {label(parcel)}{how}")
-  }
-
-  if lines.is_empty() { ["Nobody yet."] } else { lines }
+fn thank_you_lines(lists: Lists, thanked: [Thanks]) -> List<Text> {
+  if thanked.is_empty() { return ["Nobody yet."] }
+  thanked.map(thanks => {
+    how = if thanks.is_deduced { ", deduced" } else { "" }
+    "{in_words(thanks.names)}: {label(lists.parcels[thanks.at])}{how}"
+  })
 }
 
 fn possible_senders(lists: Lists, findings: Findings, at: Int) -> List<Text> {
@@ -61,17 +58,10 @@ fn possible_senders(lists: Lists, findings: Findings, at: Int) -> List<Text> {
   choices.keys()
 }
 
-fn unsettled_lines(lists: Lists, findings: Findings) -> List<Text> {
-  var lines = List<Text>()
-  for at, parcel in lists.parcels {
-    match findings.verdicts[at] {
-      :open => lines.push("{label(parcel)}: {possible_senders(lists, findings, at).join("; or ")}")
-      :mystery => lines.push("{label(parcel)}: no promise is left that fits it")
-      :on_card | :deduced(_) => {}
-    }
-  }
-
-  lines
+fn unsettled_line(lists: Lists, findings: Findings, at: Int) -> Text {
+  parcel = label(lists.parcels[at])
+  if findings.verdicts[at] is :mystery { return "{parcel}: no promise is left that fits it" }
+  "{parcel}: {possible_senders(lists, findings, at).join("; or ")}"
 }
 
 fn shortfall_lines(shortfall: Shortfall, promises: [Promise]) -> List<Text> {
@@ -129,14 +119,10 @@ fn next_question_lines(
 }
 
 pub fn write(lists: Lists, patience: Patience) -> Text {
-  findings = deduction.deduce(lists)
-  shortfalls = missing.shortfalls(findings)
-  lost = shortfalls.filter(each => each.may_be_lost(lists.promises, patience))
-  on_the_way = shortfalls.filter(each => not each.may_be_lost(lists.promises, patience))
-
+  Outline { findings, thanked, unsettled, lost, on_the_way } = Outline(lists, patience)
   sections = [
-    section("Thank-you list", thank_you_lines(lists, findings)),
-    section("Sender not certain", unsettled_lines(lists, findings)),
+    section("Thank-you list", thank_you_lines(lists, thanked)),
+    section("Sender not certain", unsettled.map(at => unsettled_line(lists, findings, at))),
     section("May be lost", lost.flat_map(each => shortfall_lines(each, lists.promises))),
     section(
       "Too soon to worry",
