@@ -78,9 +78,9 @@ fn parcel_for(edit rng: random.Rng, promise: Promise, at: Int) -> Parcel {
   }
 }
 
-pub fn true_story(seed: u64) -> TrueStory {
+pub fn true_story(seed: u64, max_gifts: Int = 6) -> TrueStory {
   var rng = random.new(seed), parcels = List<Parcel>(), sent_by = List<List<Text>>()
-  promises = List.filled_by(1 + rng.below(6), index => drawn_promise(edit rng, index))
+  promises = List.filled_by(1 + rng.below(max_gifts), index => drawn_promise(edit rng, index))
   var delivered = promises.filter(_ => rng.below(5) > 0)
   rng.shuffle(edit delivered)
   for at, promise in delivered {

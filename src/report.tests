@@ -38,6 +38,16 @@ test "every promise that may not have come is reported" (seed: u64) {
   expect lines.filter(names => names.size > 0).sorted() == expected.sorted()
 }
 
+// These are too large for the model. They also show that the checks at run time pass real answers.
+test "a true story of a real shower's size has its senders in the report" (seed: u64) {
+  story = model.true_story(seed, max_gifts: 60)
+  report = Report(write(story.lists, patience_on_the_20th))
+  for at, parcel in story.lists.parcels {
+    [entry] = report.entries(parcel) else panic("a parcel has one line")
+    expect entry.choices.has(story.sent_by[at])
+  }
+}
+
 // Follows the report's instructions for writing down an answer, which may be a yes to several.
 fn answered(lists: Lists, asked: Asked, truth: [Int?]) -> List<Parcel> {
   var parcels = copy lists.parcels

@@ -31,3 +31,10 @@ rows gift,arrived 1000 'gift %d,%04d-01-02' > parcels.csv
 rows from,mailed 1000 'Guest %d,%04d-01-01' > promises.csv
 "$PROGRAM" parcels.csv promises.csv > out
 expect_lines 1000 '^  Guest \([0-9]*\): gift \1 (row [0-9]*), deduced$'
+
+# The parcels come in 500 ties, and each parcel's doubt has to be confirmed.
+awk 'BEGIN { for (i = 0; i < 1000; i++) print "gift " i ",2027-01-02,kind " int(i / 2) }' > ties
+{ echo gift,arrived,category; cat ties; } > parcels.csv
+{ echo from,notes,category; sed 's/^gift/Guest/' ties; } > promises.csv
+"$PROGRAM" parcels.csv promises.csv > out
+expect_lines 1000 '^  gift [0-9]* (row [0-9]*): Guest [0-9]*; or Guest [0-9]*$'
