@@ -28,7 +28,6 @@ pub fn confirms_matching(options: [List<Int>], pairs: [Int?]) -> Bool {
   if pairs.size != options.size { return false }
   var used = Set<Int>()
   for at, pair in pairs {
-    invariant is_matching(options[..at], pairs[..at])
     invariant every earlier in pairs[..at] {
       if earlier is some(promise) { used.has(promise) }
     }

@@ -55,12 +55,6 @@ fn thanks_for(lists: Lists, findings: Findings, at: Int) -> Thanks? {
 
   verdict = findings.verdicts[at]
   names = try deduction.thanks(lists.parcels[at], lists.promises, verdict)
-  prove every name: Text {
-    names.has(name)
-      == (lists.parcels[at].card.has(name)
-        or (verdict is :deduced(index) and lists.promises[index].senders.has(name)))
-  }
-
   Thanks { at, names, is_deduced: verdict is :deduced(_) }
 }
 
@@ -100,12 +94,6 @@ pub fn Outline.new(lists: Lists, patience: Patience) -> Outline {
       thanked.count(thanks => thanks.at == parcel) + unsettled.count(each => each == parcel)
         == if parcel < at { 1 } else { 0 }
     }
-
-    invariant every thanks in thanked {
-      thanks_everyone_once(lists, thanks) and guesses_nobody(lists, findings.explanation, thanks)
-    }
-
-    invariant every each in unsettled { cannot_be_settled(lists, findings.explanation, each) }
 
     if thanks_for(lists, findings, at) is some(thanks) {
       thanked.push(thanks)

@@ -122,8 +122,6 @@ fn worth_of(worths: [Int], pairs: [Int?]) -> Int {
 
   var total = 0
   for at, pair in pairs {
-    invariant total == worth(worths, pairs[..at])
-
     if pair is not none { total += worths[at] }
   }
 

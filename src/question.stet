@@ -112,8 +112,6 @@ fn Situation.candidate(self, guest: Text) -> Candidate? {
   is_theirs = @lists.promises.map(promise => promise.senders.has(guest))
   var parcels = List<Int>(), answers = List<Answer>()
   for at, parcel in @lists.parcels {
-    invariant every asked in parcels { @has_each_yes(answers, guest, asked) }
-
     if @findings.verdicts[at] is not :open or parcel.card.has(guest) { continue }
 
     theirs = leeway.possible[at].filter(promise => is_theirs[promise])

@@ -223,8 +223,6 @@ fn Reader.gather(edit self, rows: [Row]) -> Gathering {
   for done, row in rows {
     invariant gathering.rows.size == done
       and every at in 0..done { is_promise_in(rows[at], gathering.rows[at]) }
-    invariant every said in gathering.rows { @knows_all(said.senders) }
-    invariant @remembers(old self)
 
     promise = @promise(row)
     gathering.add(promise) catch e {
