@@ -5,7 +5,7 @@
 - **What counts as "explained"?** A parcel that's paired with a promise. A promise pays for one parcel, so a gift that came in two boxes is listed as one parcel.
 - **Does a card need deducing?** No. The names on a card are taken as given, and the rule on certainty is about every other name.
 - **Which question is "most useful"?** The one whose least helpful answer adds the most gifts to the thank-you list. A tie goes to the one that leaves the fewest pairings open, and then to the guest who's listed first.
-- **Which answers "fit the lists"?** Those that agree with some way of explaining the most gifts, even one in which a guest's promise goes to another parcel than the one with their card. Any other answer may settle less than the report says.
+- **Which answers "fit the lists"?** Those that agree with some way of explaining the most gifts, even one in which a guest's promise goes to some other parcel than the one with their card. Any other answer may settle less than the report says.
 - **When does a mailing week start?** On the date that's written, and it lasts seven days. A parcel that arrived on that first day may be paired with it.
 
 ## Rules that must always hold
