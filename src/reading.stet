@@ -210,11 +210,13 @@ pub fn Reader.parcels(edit self, text: Str) -> List<Parcel> {
   parcels
 }
 
-fn Reader.gather(edit self, rows: [Row]) -> Gathering {
-  claim if succeeds {
-    result.rows.size == rows.size and every at, row in rows { is_promise_in(row, result.rows[at]) }
-  }
+spec fn has_just(gathering: Gathering, rows: [Row]) -> Bool {
+  gathering.rows.size == rows.size
+    and every at, row in rows { is_promise_in(row, gathering.rows[at]) }
+}
 
+fn Reader.gather(edit self, rows: [Row]) -> Gathering {
+  claim if succeeds { has_just(result, rows) }
   claim if succeeds {
     every said in result.rows { @knows_all(said.senders) }
   }
@@ -248,6 +250,12 @@ proof fn a_row_is_accounted_for(row: Row, said: Promise, promise: Promise) {
 }
 
 pub fn Reader.promises(edit self, text: Str) -> List<Promise> {
+  // The promises are just those rows, gathered, so all of Gathering's claims hold of them.
+  claim if succeeds {
+    rows = sheet.read(text, promise_columns)
+    any gathering: Gathering { gathering.promises == result and has_just(gathering, rows) }
+  }
+
   // No row of the host's list is lost.
   claim if succeeds {
     every row in sheet.read(text, promise_columns) {
