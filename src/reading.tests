@@ -126,3 +126,9 @@ test "a drawn shower reads back, however it's spelled and spread over rows" (see
   )
   expect Set.of(words.map(word => meant(word))).size == words.size
 }
+
+test "a character that can't be seen makes no second guest, and no clue" {
+  promises =
+    promises_in("from,group,category\nAnn; Bob,crib\n\u{200e}Ann; Bob\u{200b},crib,\u{200b}")
+  expect promises == [Promise { senders: ["Ann", "Bob"], group: "crib" }]
+}
