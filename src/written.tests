@@ -1,12 +1,25 @@
 // Writes a drawn shower into its two files, as untidily as README.md allows.
 import random
 import time { Date }
+import unicode
 import ./gifts { Lists, Mailing, Parcel, Promise }
 import ./model
 
 pub data Files { parcels: Text, promises: Text }
 
 type Writer { rng: random.Rng }
+
+// These come along when text is pasted from a chat, a web page or a contact card.
+const unseen: List<Text> = [
+  "\u{ad}",
+  "\u{200b}",
+  "\u{200d}",
+  "\u{200e}",
+  "\u{202c}",
+  "\u{2068}",
+  "\u{fe0f}",
+  "\u{feff}",
+]
 
 fn spellings(word: Str) -> List<Text> {
   [
@@ -19,16 +32,25 @@ fn spellings(word: Str) -> List<Text> {
 }
 
 // Returns the model's own spelling of a word.
-pub fn meant(spelling: Str) -> Text {
+pub fn meant(pasted: Str) -> Text {
+  var spelling: Text = pasted
+  for mark in unseen { spelling = spelling.replace(mark, "") }
+
   capitalized = model.everyone + ["Etsy", "Target"]
   capitalized.first_where(word => spellings(word).has(spelling)) else spelling.lower_ascii()
 }
 
 fn Writer.pick(edit self, choices: [Text]) -> Text { choices[@rng.below(choices.size)] }
 
-fn Writer.blank(edit self) -> Text { @pick(["", "", " ", "?", "-", "N/A", "no card"]) }
+fn Writer.paste(edit self, text: Str) -> Text {
+  if @rng.below(4) > 0 { text } else { "{@pick(unseen)}{unicode.trim(text)}{@pick(unseen)}" }
+}
 
-fn Writer.word(edit self, word: Text?) -> Text { @pick(spellings(word else return @blank())) }
+fn Writer.blank(edit self) -> Text { @paste(@pick(["", "", " ", "?", "-", "N/A", "no card"])) }
+
+fn Writer.word(edit self, word: Text?) -> Text {
+  @paste(@pick(spellings(word else return @blank())))
+}
 
 // Now and then the first word is written again, perhaps in another spelling.
 fn Writer.words(edit self, words: [Text]) -> Text {
