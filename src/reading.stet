@@ -1,6 +1,5 @@
 // Turns the parents' sheet into parcels, and the host's sheet into promises.
 import time { Date }
-import unicode
 import ./gifts { Mailing, Parcel, Promise }
 import ./groups { Gathering }
 import ./sheet { Columns, Row }
@@ -24,7 +23,7 @@ pub type Reader { spellings: Map<(Kind, Text), Text> }
 type Kind = name | category | shop | group
 
 // This is for claims, and is only optional because a proof can't know that it returns.
-fn key_of(word: Str) -> Text? { unicode.name_key(word) }
+fn key_of(word: Str) -> Text? { sheet.key(word) }
 
 spec fn is_same_word(a: Text, b: Text) -> Bool { key_of(a) is not none and key_of(a) == key_of(b) }
 
@@ -63,7 +62,7 @@ pub fn Reader.new() -> Reader { Reader { spellings: Map() } }
 fn Reader.spell(edit self, kind: Kind, word: Str) -> Text {
   claim is_same_word(result, word) and if kind == :name { @knows(result) }
 
-  @spellings.get_or_insert((kind, unicode.name_key(word)), word)
+  @spellings.get_or_insert((kind, sheet.key(word)), word)
 }
 
 fn Reader.word(edit self, kind: Kind, row: Row, column: Str) -> Text? {

@@ -19,13 +19,25 @@ const item_separators = ascii_set(";\n")
 fn tidy(text: Str) -> Text {
   var spaced = ""
   for char in text.chars {
+    // An invisible character is only kept where it may shape the word, as in an emoji.
+    starts_word = spaced.is_empty() or spaced.ends_with(" ")
+    if unicode.is_default_ignorable(char) and (starts_word or char.is_unsafe_to_print()) {
+      continue
+    }
+
     spaced.push_char(if char.is_space() { ' ' } else { char })
   }
 
   printf.replace_control_chars(spaced.words().list().join(" "))
 }
 
-fn says_something(text: Str) -> Bool { not words_for_blank.has(text.lower_ascii()) }
+// Two texts have the same key if they differ only in capitals, extra spaces, invisible characters
+// or how an accent was typed.
+pub fn key(text: Str) -> Text {
+  unicode.name_key(tidy(unicode.split_where(text, unicode.is_default_ignorable).join("")))
+}
+
+fn says_something(text: Str) -> Bool { not words_for_blank.has(key(text)) }
 
 pub fn Row.mistake(self, take message: Text) -> Mistake { Mistake { row: @number, message } }
 
@@ -50,7 +62,7 @@ pub fn Row.item(self, column: Str) -> Text? {
 
 // A misspelled column would lose its clues and change the answers, so an unknown one is refused.
 fn read_header(cells: [Text], row: Size, columns: Columns) -> List<Text> {
-  names = cells.map(cell => unicode.name_key(tidy(cell)))
+  names = cells.map(cell => key(cell))
   known = columns.required + columns.optional
   for at, name in names {
     if name.is_empty() { continue }

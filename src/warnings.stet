@@ -1,8 +1,8 @@
 // Points out likely slips in the lists. Elimination trusts them completely, so one misspelled word
 // can name the wrong sender for some other parcel.
-import unicode
 import ./gifts { Lists, Parcel, Promise }
 import ./groups
+import ./sheet
 
 // Returns true if at most one letter was added, dropped or changed.
 fn is_one_edit_apart(a: [Char], b: [Char]) -> Bool {
@@ -17,8 +17,8 @@ fn has_words_of(whole: Str, part: Str) -> Bool { part.words().all(word => whole.
 
 // "books" looks like "book", and "Aunt Rosa" like "Rosa".
 fn looks_like(word: Str, other: Str) -> Bool {
-  a = unicode.name_key(word)
-  b = unicode.name_key(other)
+  a = sheet.key(word)
+  b = sheet.key(other)
   is_one_edit_apart(a.char_list(), b.char_list()) or has_words_of(a, b) or has_words_of(b, a)
 }
 
@@ -44,13 +44,10 @@ fn spelling_warnings(lists: Lists) -> List<Text> {
 // A couple may be written as one guest, but then a partner who's also listed alone is thanked
 // twice.
 fn joint_name_warning(name: Str, guests: [Text]) -> Text? {
-  parts = unicode.name_key(name)
-    .replace(" and ", ",")
-    .replace("&", ",")
-    .split(',')
-    .map(part => unicode.name_key(part))
+  parts =
+    sheet.key(name).replace(" and ", ",").replace("&", ",").split(',').map(part => sheet.key(part))
   if parts.size < 2 { return none }
-  partner = try guests.first_where(guest => parts.has(unicode.name_key(guest)))
+  partner = try guests.first_where(guest => parts.has(sheet.key(guest)))
   "\"{name}\" counts as one guest, and \"{partner}\" as another. Put semicolons between names"
 }
 
