@@ -44,3 +44,8 @@ test "a mistake says where it is" {
   expect complaint("from\nAnn\n\"Bob\nCy\n") == "3: a quote isn't closed"
   expect rows_of("from,shop\nAnn,Etsy;Target")[0].item("shop") fails Mistake { row: 2, .. }
 }
+
+test "a stray comma is refused even if it only pushes a blank off the end" {
+  expect complaint("from,shop\nAnn, Bob,")
+    == "2: it has 3 cells, but the header has 2. Put quotes around a cell that has a comma"
+}
