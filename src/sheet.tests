@@ -49,3 +49,18 @@ test "a stray comma is refused even if it only pushes a blank off the end" {
   expect complaint("from,shop\nAnn, Bob,")
     == "2: it has 3 cells, but the header has 2. Put quotes around a cell that has a comma"
 }
+
+test "a full row is never read with its cells under the wrong headings" (
+  are_filled: [Bool; 4],
+  position: u8,
+) {
+  separator = each(",", ";", "\t", "|")
+  columns = Columns { required: ["a", "b", "c", "d"], optional: [] }
+  header = columns.required.join(separator)
+  line = are_filled.map(is_filled => if is_filled { "word" } else { "" }).join(separator)
+  expect read("{header}\n{line}\n", columns).size == Int(are_filled.has(true))
+
+  at = Int(position) % (line.size + 1)
+  shifted = "{line[..at]}x{separator}{line[at..]}"
+  expect read("{header}\n{shifted}\n", columns) fails Mistake { row: 2, .. }
+}
