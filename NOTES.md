@@ -25,6 +25,7 @@
 - When several promises compete for too few parcels, they're listed together, and may be lost if any of them is overdue.
 - With no parcel in doubt, the question is about the first gift that may be lost, and failing that about the first parcel that nothing explains.
 - An unknown column is refused, since a misspelled one would lose its clues.
+- A row may leave off its last cells, but one with more cells than the header is refused, even if they're blank.
 - A cell that says ?, -, n/a, none, no card or unknown counts as blank, except under `gift`.
 - A list may be separated by commas, semicolons, tabs or bars, as its header shows. It has to be UTF-8.
 - The thanks give the names on the card first, and then the others in sorted order.

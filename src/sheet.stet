@@ -84,15 +84,19 @@ fn read_header(cells: [Text], row: Size, columns: Columns) -> List<Text> {
 }
 
 fn read_row(cells: [Text], number: Size, header: [Text]) -> Row {
+  advice = "Put quotes around a cell that has a comma"
   var row = Row { number, cells: Map() }
   for at, cell in cells {
     if header.get(at) is some(name) and not name.is_empty() {
       row.cells[name] = cell
     } else if not tidy(cell).is_empty() {
-      fail row.mistake(
-        "\"{tidy(cell)}\" is under no heading. Put quotes around a cell that has a comma"
-      )
+      fail row.mistake("\"{tidy(cell)}\" is under no heading. {advice}")
     }
+  }
+
+  // A stray comma moves the later cells under the wrong headings, even if the last one is blank.
+  if cells.size > header.size {
+    fail row.mistake("it has {cells.size} cells, but the header has {header.size}. {advice}")
   }
 
   row
