@@ -43,3 +43,14 @@ test "names that were joined without a semicolon" {
   expect about(Lists([], [couple, promise_of("", ["Bob"])]))
     == ["\"{name}\" counts as one guest, and \"Bob\" as another. Put semicolons between names"]
 }
+
+test "a slip is pointed out even if another guest has the parcel's spelling" {
+  promises = [promise_of("books", ["Dev"]), promise_of("book", ["Elena"])]
+  expect about(Lists([parcel_of("book")], promises))
+    == [`"book" among the parcels isn't the same as "books" among the promises`]
+}
+
+test "a comma doesn't hide a guest's name on a card" {
+  expect about(Lists([parcel_of("", ["Ann, Tim"])], [promise_of("", ["Ann"])]))
+    == [`"Ann, Tim" among the parcels isn't the same as "Ann" among the promises`]
+}
