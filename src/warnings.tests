@@ -54,3 +54,48 @@ test "a comma doesn't hide a guest's name on a card" {
   expect about(Lists([parcel_of("", ["Ann, Tim"])], [promise_of("", ["Ann"])]))
     == [`"Ann, Tim" among the parcels isn't the same as "Ann" among the promises`]
 }
+
+// Returns ways to get the word slightly wrong, some of them at the letter `at`.
+fn slips_in(word: Str, at: Int) -> List<Text> {
+  var slips: List<Text> = [
+    "{word[..at]}{word[at + 1..]}",
+    "{word[..at]}x{word[at..]}",
+    "{word[..at]}x{word[at + 1..]}",
+    word.replace(" ", ""),
+    word.replace(" ", "-"),
+  ]
+  for joint in [" ", ",", ", ", "/", "+", "&", ".", " and "] {
+    slips.append(["{word}{joint}more", "more{joint}{word}"])
+  }
+
+  slips
+}
+
+test "a slip in either list is pointed out, whatever the other rows say" (
+  position: u8,
+  is_in_parcels: Bool,
+  is_also_right: Bool,
+) {
+  word = "buy buy baby"
+  for slip in slips_in(word, Int(position) % word.size) {
+    right: List<Text> = [word]
+    wrong: List<Text> = if is_also_right { [word, slip] } else { [slip] }
+    (came, said) = if is_in_parcels { (wrong, right) } else { (right, wrong) }
+    var showers: List<Lists> = [
+      Lists(came.map(text => parcel_of(text)), said.map(text => promise_of(text, ["Ann"]))),
+      Lists(
+        came.map(shop => Parcel { ..parcel_of(""), shop }),
+        said.map(shop => Promise { senders: ["Ann"], shop }),
+      ),
+    ]
+
+    // Two names among the promises are two guests, however alike they are.
+    if said.size == 1 {
+      showers.push(Lists(came.map(name => parcel_of("", [name])), [promise_of("", said)]))
+    }
+
+    for lists in showers {
+      expect about(lists).any(warning => warning.contains("\"{slip}\""))
+    }
+  }
+}
