@@ -1,5 +1,6 @@
 // Points out likely slips in the lists. Elimination trusts them completely, so one misspelled word
 // can name the wrong sender for some other parcel.
+import unicode
 import ./gifts { Lists, Parcel, Promise }
 import ./groups
 import ./sheet
@@ -13,20 +14,30 @@ fn is_one_edit_apart(a: [Char], b: [Char]) -> Bool {
   a[at..] == b[at + 1..] or a[at + 1..] == b[at + 1..]
 }
 
-fn has_words_of(whole: Str, part: Str) -> Bool { part.words().all(word => whole.words().has(word)) }
-
-// "books" looks like "book", and "Aunt Rosa" like "Rosa".
-fn looks_like(word: Str, other: Str) -> Bool {
-  a = sheet.key(word)
-  b = sheet.key(other)
-  is_one_edit_apart(a.char_list(), b.char_list()) or has_words_of(a, b) or has_words_of(b, a)
+fn words_in(text: Str) -> List<Text> {
+  unicode
+    .split_where(sheet.key(text), char => char.is_space() or unicode.is_punctuation_or_symbol(char))
+    .filter_map(word => if word.is_empty() { none } else { "{word}" })
 }
 
-// Finds the parcels' words that no promise has, though one has something like it.
+fn has_words_of(whole: [Text], part: [Text]) -> Bool {
+  not part.is_empty() and part.all(word => whole.has(word))
+}
+
+// "books" looks like "book", "Aunt Rosa" like "Rosa", and "book/toy" like "toy".
+fn looks_like(word: Str, other: Str) -> Bool {
+  a = words_in(word)
+  b = words_in(other)
+  is_one_edit_apart(a.join("").char_list(), b.join("").char_list())
+    or has_words_of(a, b)
+    or has_words_of(b, a)
+}
+
+// Finds the parcels' words that are nearly what some promise has, even if another has it exactly.
 fn near_misses(written: [Text], promised: Set<Text>) -> List<Text> {
+  others = promised.keys()
   Set.of(written).filter_map(word => {
-    if promised.has(word) { return none }
-    similar = try promised.keys().first_where(other => looks_like(word, other))
+    similar = try others.first_where(other => other != word and looks_like(word, other))
     "\"{word}\" among the parcels isn't the same as \"{similar}\" among the promises"
   })
 }
@@ -36,7 +47,9 @@ fn spelling_warnings(lists: Lists) -> List<Text> {
   categories = Set.of(lists.promises.filter_map(promise => promise.category))
   shops = Set.of(lists.promises.filter_map(promise => promise.shop))
 
-  near_misses(parcels.flat_map(parcel => parcel.card + parcel.not_from), lists.guests)
+  // Dan and Jan may both be guests, so a guest's own name is never a slip.
+  names = parcels.flat_map(parcel => parcel.card + parcel.not_from)
+  near_misses(names.filter(name => not lists.guests.has(name)), lists.guests)
     + near_misses(parcels.flat_map(parcel => copy parcel.categories), categories)
     + near_misses(parcels.filter_map(parcel => parcel.shop), shops)
 }

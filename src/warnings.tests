@@ -5,19 +5,20 @@ test "which words look alike" {
     expect looks_like(a, b) and looks_like(b, a)
   }
 
-  for (a, b) in [("book", "bookend"), ("Al", "Bo"), ("Aunt Sue", "Aunt Rosa")] {
+  for (a, b) in [("book", "bookend"), ("Al", "Bo"), ("Aunt Sue", "Aunt Rosa"), ("??", "Ann")] {
     expect not looks_like(a, b) and not looks_like(b, a)
   }
 }
 
-test "a near miss is mentioned once, unless a promise has that very word" {
+test "a near miss is mentioned once, unless it's another guest's name" {
   parcels = [parcel_of("books"), parcel_of("books"), parcel_of("", ["Anna"])]
   ann = promise_of("book", ["Ann"])
   expect about(Lists(parcels, [ann])) == [
     `"Anna" among the parcels isn't the same as "Ann" among the promises`,
     `"books" among the parcels isn't the same as "book" among the promises`,
   ]
-  expect about(Lists(parcels, [ann, promise_of("books", ["Anna"])])).is_empty()
+  expect about(Lists(parcels, [ann, promise_of("books", ["Anna"])]))
+    == [`"books" among the parcels isn't the same as "book" among the promises`]
 }
 
 test "a guest's card on something that they didn't promise" {
