@@ -289,3 +289,17 @@ test "each gift that may not have come is under the right heading" (start: u64) 
     expect report.missing("Too soon to worry") == too_soon
   })
 }
+
+test "a guest with several gifts is asked first if that settles more" with scenarios {
+  with_lists("", "", () => {
+    asked = next_question("bib,2027-01-02\n".repeat(5), "Bob\nCy\nAnn\nAnn\nAnn")
+    expect asked.starts_with("  Ann: ") and asked.contains("adds at least 3 gifts")
+  })
+}
+
+test "a guest with several gifts has each no written down, beside a yes" with scenarios {
+  with_lists("", "", () => {
+    asked = next_question("bib,2027-01-02\nhat,2027-01-02", "Ann\nAnn\nBob\nBob")
+    expect asked.ends_with("  For each no, put Ann in that parcel's \"not from\" column.\n")
+  })
+}
