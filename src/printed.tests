@@ -79,7 +79,7 @@ pub fn Report.missing(self, heading: Str) -> List<Missing> {
 
 fn first_number(words: Str) -> Int { words.cut(' ').0.to_int() else panic("it begins with one") }
 
-pub data Asked { guest: Text, parcels: List<Int>, gain: Int }
+pub data Asked { guest: Text, parcels: List<Int>, gain: Int, wants_each_no: Bool }
 
 // Returns none unless the question is about who sent some of these parcels.
 pub fn Report.question(self, parcels: [Parcel]) -> Asked? {
@@ -91,5 +91,6 @@ pub fn Report.question(self, parcels: [Parcel]) -> Asked? {
     guest: meant(lines[0].cut(':').0),
     parcels: lines.filter_map(line => parcels.find_where(parcel => line == "  {label(parcel)}")),
     gain: first_number(gain),
+    wants_each_no: lines.any(line => line.starts_with("For each no")),
   }
 }

@@ -55,24 +55,23 @@ fn model_doubts(lists: Lists, best: [List<Int?>], guest: Text) -> List<Int> {
   })
 }
 
-// Returns each way that the lists could be after the guest answers, if `truth` is what happened.
-fn replies(lists: Lists, truth: [Int?], guest: Text, asked: [Int]) -> List<Lists> {
-  var updated = List<Lists>()
+// Returns the parcels with the guest's whole answer written in, if `truth` is what happened.
+fn reply(lists: Lists, truth: [Int?], guest: Text, asked: [Int]) -> List<Parcel> {
+  var parcels = copy lists.parcels, noes = List<Int>()
   for at in asked {
     if truth[at] is some(index) and lists.promises[index].senders.has(guest) {
-      var parcels = copy lists.parcels
       for name in lists.promises[index].senders { parcels[at].card.push_unique(name) }
-      updated.push(Lists(parcels, lists.promises))
+    } else {
+      noes.push(at)
     }
   }
 
-  if updated.is_empty() {
-    var parcels = copy lists.parcels
-    for at in asked { parcels[at].not_from.push(guest) }
-    updated.push(Lists(parcels, lists.promises))
+  // Once a guest's only gift is found, the rest goes without saying.
+  if noes == asked or lists.promises.count(promise => promise.senders.has(guest)) > 1 {
+    for at in noes { parcels[at].not_from.push(guest) }
   }
 
-  updated
+  parcels
 }
 
 test "matches a model that asks every guest, whatever really happened" (seed: u64) {
@@ -84,9 +83,7 @@ test "matches a model that asks every guest, whatever really happened" (seed: u6
     parcels = model_doubts(lists, best, guest)
     if parcels.is_empty() { continue }
 
-    outcomes = Set.of(
-      truths.flat_map(truth => replies(lists, truth, guest, parcels).map(each => copy each.parcels))
-    )
+    outcomes = Set.of(truths.map(truth => reply(lists, truth, guest, parcels)))
     worst = outcomes.map(each => model_progress(Lists(each, lists.promises))).min()
       else panic("there's an answer")
     if worst > to_beat {
@@ -108,9 +105,9 @@ test "asking and asking again closes every parcel, and names nobody wrongly" (
 
   var lists = copy start
   while question_for(lists) is some(question) {
-    answered = replies(lists, truth, question.guest, question.parcels)[0]
-    expect answered.parcels != lists.parcels
-    lists = answered
+    answered = reply(lists, truth, question.guest, question.parcels)
+    expect answered != lists.parcels
+    lists = Lists(answered, start.promises)
   }
 
   for at, verdict in deduction.deduce(lists).verdicts {

@@ -57,8 +57,10 @@ fn answered(lists: Lists, asked: Asked, truth: [Int?]) -> List<Parcel> {
     }
   }
 
-  if parcels == lists.parcels {
-    for at in asked.parcels { parcels[at].not_from.push(asked.guest) }
+  if asked.wants_each_no or parcels == lists.parcels {
+    for at in asked.parcels {
+      if not parcels[at].card.has(asked.guest) { parcels[at].not_from.push(asked.guest) }
+    }
   }
 
   parcels
@@ -75,6 +77,22 @@ test "any answer that fits the lists adds as many gifts as the report says" (see
   truths = model.fullest_explanations(lists)
   for parcels in Set.of(truths.map(truth => answered(lists, asked, truth))) {
     expect thanked_count(Lists(parcels, lists.promises)) >= thanked_count(lists) + asked.gain
+  }
+}
+
+test "once an answer is written down, the guest is only beside the parcels that they owned" (
+  seed: u64,
+) {
+  lists = model.any_shower(seed)
+  asked = Report(write(lists, patience_on_the_20th)).question(lists.parcels) else return
+  truths = model.fullest_explanations(lists)
+  for parcels in Set.of(truths.map(truth => answered(lists, asked, truth))) {
+    report = Report(write(Lists(parcels, lists.promises), patience_on_the_20th))
+    for at in asked.parcels {
+      for names in report.entries(parcels[at])[0].choices {
+        expect names.has(asked.guest) == parcels[at].card.has(asked.guest)
+      }
+    }
   }
 }
 
