@@ -5,6 +5,7 @@
 - **What counts as "explained"?** A parcel that's paired with a promise. A promise pays for one parcel, so a gift that came in two boxes is listed as one parcel.
 - **Does a card need deducing?** No. The names on a card are taken as given, and the rule on certainty is about every other name.
 - **Which question is "most useful"?** The one whose least helpful answer adds the most gifts to the thank-you list. A tie goes to the one that leaves the fewest pairings open, and then to the guest who's listed first.
+- **Is it enough to weigh part of a long answer?** A guest with several gifts may say yes to several parcels. If they could give some number of yeses in more than 5,000 ways, as with three among 33 parcels, we only weigh the yeses before that. The stated gain still holds, but such a guest may be passed over for one who settles less. Weighing every answer could take years.
 - **Which answers "fit the lists"?** Those that agree with some way of explaining the most gifts, even one in which a guest's promise goes to some other parcel than the one with their card. Any other answer may settle less than the report says.
 - **When does a mailing week start?** On the date that's written, and it lasts seven days. A parcel that arrived on that first day may be paired with it.
 
@@ -14,7 +15,7 @@
 3. Everyone who shared in a group gift appears exactly once in its thanks.
 4. If elimination can name the senders, they're named, and a pairing that's still possible is never hidden.
 5. Every parcel is in the report exactly once, and a promised gift that may not have come is never left out.
-6. The question asked is the most useful one, and its answer settles at least as much as the report says.
+6. The question asked is the most useful one, by the answers that are weighed. Its answer settles at least as much as the report says, and the guest isn't asked about those parcels again.
 
 ## Other rules
 - A card fits a promise if it has one of the promise's senders on it, and no other guest who made a promise. Anyone else on the card is thanked too.

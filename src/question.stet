@@ -12,7 +12,15 @@ pub data Question {
   least_gain: Int,  // Any answer that fits the lists adds this many gifts to the thank-you list.
 }
 
-type Answer = none_of_them | sent(parcel: Int, promise: Int)
+// The parcel is from the senders of this promise.
+type Yes { parcel: Int, promise: Int }
+
+// With `has_noes`, the guest is ruled out of the other parcels that they were asked about.
+type Answer { yeses: List<Yes>, has_noes: Bool }
+
+// A guest with many gifts has too many answers to weigh them all. Where more than this many have
+// the same number of yeses, only their earlier yeses are weighed, which may understate the gain.
+const max_combinations = 5000
 
 // How much is known. The greater one has more gifts to thank for, or else fewer open pairings.
 type Progress = (Int, Int)
@@ -22,9 +30,15 @@ type Situation {
   findings: read Findings,
   options: List<List<Int>>,
   credible: List<List<Int>>,  // For each parcel, the promises that a guest could say it is.
+  max_answers: Int,
 }
 
-type Candidate { guest: Text, parcels: List<Int>, answers: List<Answer> }
+type Candidate {
+  guest: Text,
+  parcels: List<Int>,
+  yeses: ProofOnly<List<Yes>>,
+  answers: List<Answer>,
+}
 
 // A candidate's answers are tried from the last. `worst` is the least progress that one has made so
 // far, so it can only fall.
@@ -53,7 +67,7 @@ fn progress_of(findings: Findings) -> Progress {
 
 // A card only takes a promise ahead of another parcel until a guest says that one is theirs too. So
 // an answer may be any pairing that explains as many gifts, and not just one that's in the report.
-fn Situation.new(lists: Lists, findings: Findings) -> Situation {
+fn Situation.new(lists: Lists, findings: Findings, max_answers: Int) -> Situation {
   puzzle = Puzzle {
     options: lists.options(),
     goes_first: List.filled(lists.parcels.size, false),
@@ -61,56 +75,118 @@ fn Situation.new(lists: Lists, findings: Findings) -> Situation {
   }
 
   credible = puzzle.leeway(puzzle.best_matching(findings.explanation)).possible
-  Situation { lists, findings, options: puzzle.options, credible }
+  Situation { lists, findings, options: puzzle.options, credible, max_answers }
 }
 
 spec fn Situation.senders_of(self, promise: Int) -> [Text] {
   if @lists.promises.get(promise) is some(found) { found.senders } else { [] }
 }
 
-spec fn Situation.has_yes(self, answers: [Answer], at: Int, senders: [Text]) -> Bool {
-  any answer in answers {
-    answer is :sent(parcel, promise) and parcel == at and @senders_of(promise) == senders
-  }
+spec fn Situation.has_yes(self, yeses: [Yes], at: Int, senders: [Text]) -> Bool {
+  any yes in yeses { yes.parcel == at and @senders_of(yes.promise) == senders }
 }
 
-// There's an answer for each set of people that the guest could have sent the parcel with.
-spec fn Situation.has_each_yes(self, answers: [Answer], guest: Text, at: Int) -> Bool {
+// There's a yes for each set of people that the guest could have sent the parcel with.
+spec fn Situation.has_each_yes(self, yeses: [Yes], guest: Text, at: Int) -> Bool {
   every promise in @credible.get(at) else [] {
-    if @senders_of(promise).has(guest) { @has_yes(answers, at, @senders_of(promise)) }
+    if @senders_of(promise).has(guest) { @has_yes(yeses, at, @senders_of(promise)) }
   }
 }
 
 // Only the senders get written down, so two promises from the same people are one answer.
-fn Situation.yes_answers(self, guest: Text, at: Int) -> List<Answer> {
+fn Situation.yeses_to(self, guest: Text, at: Int) -> List<Yes> {
   claim @has_each_yes(result, guest, at)
 
-  var answers = List<Answer>(), seen = Set<List<Text>>()
+  var yeses = List<Yes>(), seen = Set<List<Text>>()
   for done, promise in @credible[at] {
-    invariant every senders in seen { @has_yes(answers, at, senders) }
+    invariant every senders in seen { @has_yes(yeses, at, senders) }
     invariant every earlier in @credible[at][..done] {
-      if @senders_of(earlier).has(guest) { @has_yes(answers, at, @senders_of(earlier)) }
+      if @senders_of(earlier).has(guest) { @has_yes(yeses, at, @senders_of(earlier)) }
     }
 
     senders = @lists.promises[promise].senders
-    if senders.has(guest) and seen.add(senders) { answers.push(:sent(at, promise)) }
+    if senders.has(guest) and seen.add(senders) { yeses.push(Yes { parcel: at, promise }) }
   }
 
+  yeses
+}
+
+fn Situation.have_same_senders(self, one: Int, other: Int) -> Bool {
+  @lists.promises[one].senders == @lists.promises[other].senders
+}
+
+// Returns each way to add a yes for a later parcel, or none if there are too many.
+fn Situation.with_one_more(self, combinations: [List<Yes>], yeses: [Yes]) -> List<List<Yes>>? {
+  var longer = List<List<Yes>>()
+  for yes in yeses {
+    senders = @lists.promises[yes.promise].senders
+    promised_count = @lists.promises.count(promise => promise.senders == senders)
+    for earlier in combinations {
+      if earlier.any(each => each.parcel >= yes.parcel) { continue }
+      if earlier.count(each => @have_same_senders(each.promise, yes.promise)) < promised_count {
+        longer.push(earlier + [yes])
+      }
+    }
+
+    if longer.size > @max_answers { return none }
+  }
+
+  longer
+}
+
+fn gift_count(lists: Lists, guest: Text) -> Int {
+  lists.promises.count(promise => promise.senders.has(guest))
+}
+
+// A yes uses up a guest's only promise. If they made several, their noes have to be written too.
+pub fn needs_each_no(lists: Lists, guest: Text) -> Bool { gift_count(lists, guest) > 1 }
+
+// "None of them" is an answer, and so is each yes by itself.
+spec fn has_short_answers(answers: [Answer], yeses: [Yes]) -> Bool {
+  (any answer in answers { answer.yeses.is_empty() and answer.has_noes }) and every yes in yeses {
+    any answer in answers { answer.yeses == [yes] }
+  }
+}
+
+fn Situation.answers_from(self, guest: Text, yeses: [Yes]) -> List<Answer> {
+  claim has_short_answers(result, yeses)
+
+  var answers = List<Answer>(), has_noes = needs_each_no(@lists, guest)
+  var longest = yeses.map(yes => List.filled(1, yes))
+  for _ in 1..gift_count(@lists, guest) {
+    invariant every yes in yeses {
+      longest.has([yes]) or any answer in answers { answer.yeses == [yes] }
+    }
+
+    longer = @with_one_more(longest, yeses) else {
+      has_noes = false  // The longest now stand for all the answers that begin with them.
+      break
+    }
+
+    if longer.is_empty() { break }
+    answers.append(longest.map(each => Answer { yeses: each, has_noes: true }))
+    longest = longer
+  }
+
+  answers.append(longest.map(each => Answer { yeses: each, has_noes }))
+
+  // This tends to be the least helpful answer, so it goes where it will be tried first.
+  answers.push(Answer { yeses: [], has_noes: true })
   answers
 }
 
 // Returns none if there's no parcel that the guest may or may not have sent.
 fn Situation.candidate(self, guest: Text) -> Candidate? {
-  // No answer is overlooked.
+  // No yes is overlooked.
   claim if result is some(candidate) {
     candidate.guest == guest
-      and candidate.answers.has(:none_of_them)
-      and every at in candidate.parcels { @has_each_yes(candidate.answers, guest, at) }
+      and has_short_answers(candidate.answers, candidate.yeses)
+      and every at in candidate.parcels { @has_each_yes(candidate.yeses, guest, at) }
   }
 
   leeway = @findings.leeway
   is_theirs = @lists.promises.map(promise => promise.senders.has(guest))
-  var parcels = List<Int>(), answers = List<Answer>()
+  var parcels = List<Int>(), yeses = List<Yes>()
   for at, parcel in @lists.parcels {
     if @findings.verdicts[at] is not :open or parcel.card.has(guest) { continue }
 
@@ -119,37 +195,49 @@ fn Situation.candidate(self, guest: Text) -> Candidate? {
     if theirs.is_empty() or is_sure { continue }
 
     parcels.push(at)
-    answers.append(@yes_answers(guest, at))
+    yeses.append(@yeses_to(guest, at))
   }
 
   if parcels.is_empty() { return none }
+  Candidate { guest, parcels, yeses: proof_only(yeses), answers: @answers_from(guest, yeses) }
+}
 
-  // This tends to be the least helpful answer, so it goes where it will be tried first.
-  answers.push(:none_of_them)
-  Candidate { guest, parcels, answers }
+// Returns a way to explain as many gifts as before, in which each yes is from just its senders.
+fn Situation.explanation_with(self, take options: List<List<Int>>, yeses: [Yes]) -> List<Int?>? {
+  var goes_first = List.filled(options.size, false)
+  for yes in yeses {
+    options[yes.parcel].retain(index => @have_same_senders(index, yes.promise))
+    goes_first[yes.parcel] = true
+  }
+
+  puzzle = Puzzle { options, goes_first, promise_count: @lists.promises.size }
+  pairs = puzzle.best_matching(@findings.explanation).promise_of
+  if matching.pair_count(pairs) < matching.pair_count(@findings.explanation) { return none }
+  if yeses.any(yes => pairs[yes.parcel] is none) { return none }
+  pairs
 }
 
 // Returns none if the answer doesn't fit the lists, because it would leave fewer gifts explained.
 fn Situation.progress_after(self, candidate: Candidate, answer: Answer) -> Progress? {
   promises = @lists.promises
   var parcels = copy @lists.parcels, options = copy @options
-  match answer {
-    :none_of_them => for at in candidate.parcels {
+  if answer.has_noes {
+    is_theirs = promises.map(promise => promise.senders.has(candidate.guest))
+    for at in candidate.parcels {
+      if answer.yeses.any(yes => yes.parcel == at) { continue }
       parcels[at].not_from.push(candidate.guest)
-      options[at].retain(index => not promises[index].senders.has(candidate.guest))
-    }
-    :sent(at, promise) => {
-      parcels[at].card = gifts.each_once(parcels[at].card, promises[promise].senders)
-      options[at].retain(index => @lists.fits(parcels[at], promises[index]))
+      options[at].retain(index => not is_theirs[index])
     }
   }
 
-  after = deduction.weigh(parcels, promises, options, @findings.explanation)
-  if matching.pair_count(after.explanation) < matching.pair_count(@findings.explanation) {
-    return none
+  explanation = try @explanation_with(options, answer.yeses)
+  for yes in answer.yeses {
+    edit parcel = parcels[yes.parcel]
+    parcel.card = gifts.each_once(parcel.card, promises[yes.promise].senders)
+    options[yes.parcel].retain(index => @lists.fits(parcel, promises[index]))
   }
 
-  progress_of(after)
+  progress_of(deduction.weigh(parcels, promises, options, explanation))
 }
 
 // Each of the answers that fits the lists makes at least this much progress.
@@ -240,6 +328,10 @@ fn Situation.question(self) -> Question? {
 }
 
 // Returns none if no parcel is open. A tie goes to the guest who's listed first.
-pub fn most_useful(lists: Lists, findings: Findings) -> Question? {
-  Situation(lists, findings).question()
+pub fn most_useful(
+  lists: Lists,
+  findings: Findings,
+  max_answers: Int = max_combinations,
+) -> Question? {
+  Situation(lists, findings, max_answers).question()
 }

@@ -95,6 +95,28 @@ test "matches a model that asks every guest, whatever really happened" (seed: u6
   expect question_for(lists) == expected
 }
 
+test "the gain is still met when there are too many answers to weigh" (seed: u64) {
+  lists = model.any_shower(seed)
+  question = most_useful(lists, deduction.deduce(lists), max_answers: each(0, 3)) else return
+  truths = model.fullest_explanations(lists)
+  least = model_progress(lists).0 + question.least_gain
+  for parcels in Set.of(
+    truths.map(truth => reply(lists, truth, question.guest, question.parcels))
+  ) {
+    expect model_progress(Lists(parcels, lists.promises)).0 >= least
+  }
+}
+
+test "it weighs as many of an answer's yeses as the limit allows" {
+  // Seven parcels make 21 pairs and 35 triples.
+  promises = ["Bob", "Cy", "Di", "Ed", "Ann", "Ann", "Ann"].map(name => promise_of("", [name]))
+  lists = Lists(List.filled(7, parcel_of("")), promises)
+  for (limit, guest, gain) in [(20, "Bob", 1), (21, "Ann", 2), (34, "Ann", 2), (35, "Ann", 3)] {
+    asked = most_useful(lists, deduction.deduce(lists), limit) else panic("the parcels are open")
+    expect asked.guest == guest and asked.least_gain == gain
+  }
+}
+
 test "asking and asking again closes every parcel, and names nobody wrongly" (
   seed: u64,
   pick: u16,

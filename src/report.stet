@@ -90,6 +90,8 @@ fn question_lines(lists: Lists, asked: Question) -> List<Text> {
   lines.push(
     if is_single {
       "For a no, put {guest} in its \"not from\" column."
+    } else if question.needs_each_no(lists, guest) {
+      "For each no, put {guest} in that parcel's \"not from\" column."
     } else {
       "For none of them, put {guest} in the \"not from\" column of each."
     }

@@ -38,3 +38,14 @@ awk 'BEGIN { for (i = 0; i < 1000; i++) print "gift " i ",2027-01-02,kind " int(
 { echo from,notes,category; sed 's/^gift/Guest/' ties; } > promises.csv
 "$PROGRAM" parcels.csv promises.csv > out
 expect_lines 1000 '^  gift [0-9]* (row [0-9]*): Guest [0-9]*; or Guest [0-9]*$'
+
+# Each guest sent two gifts, and could name any two parcels.
+rows gift,arrived 100 'gift %d,2027-01-02' > parcels.csv
+{ rows from 50 'Guest %d'; rows '' 50 'Guest %d'; } > promises.csv
+"$PROGRAM" parcels.csv promises.csv > out
+expect_lines 1 'adds at least 2 gifts'
+
+# Gran sent half of them, and has far too many answers to weigh.
+{ rows from 50 'Guest %d'; rows '' 50 Gran; } > promises.csv
+"$PROGRAM" parcels.csv promises.csv > out
+expect_lines 1 '^  Gran: Which of these'
