@@ -65,7 +65,20 @@ fn Reader.spell(edit self, kind: Kind, word: Str) -> Text {
   @spellings.get_or_insert((kind, sheet.key(word)), word)
 }
 
+spec fn is_word_in(row: Row, column: Str, word: Text?) -> Bool {
+  opaque
+  if row.item(column) returns cell {
+    if cell is some(written) {
+      word is some(kept) and is_same_word(kept, written)
+    } else {
+      word is none
+    }
+  }
+}
+
 fn Reader.word(edit self, kind: Kind, row: Row, column: Str) -> Text? {
+  claim if succeeds { is_word_in(row, column, result) }
+
   @spell(kind, try row.item(column))
 }
 
@@ -125,6 +138,11 @@ spec fn is_parcel_in(row: Row, parcel: Parcel) -> Bool {
     and date_in(row, "arrived") returns day
     and day == parcel.arrived
     and (if row.items("from") returns names { are_same_words(parcel.card, names) })
+    and (if row.items("not from") returns names { are_same_words(parcel.not_from, names) })
+    and (if row.items("category") returns words { are_same_words(parcel.categories, words) })
+    and is_word_in(row, "shop", parcel.shop)
+    and date_in(row, "postmark") returns postmark
+    and postmark == parcel.postmark
 }
 
 fn Reader.parcel(edit self, row: Row) -> Parcel {
@@ -159,6 +177,9 @@ fn Reader.parcel(edit self, row: Row) -> Parcel {
 spec fn is_promise_in(row: Row, promise: Promise) -> Bool {
   opaque
   (if row.items("from") returns names { are_same_words(promise.senders, names) })
+    and is_word_in(row, "group", promise.group)
+    and is_word_in(row, "category", promise.category)
+    and is_word_in(row, "shop", promise.shop)
     and mailing_in(row) returns days
     and promise.mailed == days
 }
@@ -186,7 +207,7 @@ fn Reader.promise(edit self, row: Row) -> Promise {
 }
 
 pub fn Reader.parcels(edit self, text: Str) -> List<Parcel> {
-  // Each row is a parcel, with its day and the names on its card.
+  // Each row is a parcel, with just its dates, names and clues.
   claim if succeeds {
     rows = sheet.read(text, parcel_columns)
     result.size == rows.size and every at, row in rows { is_parcel_in(row, result[at]) }
