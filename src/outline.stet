@@ -3,7 +3,7 @@
 import ./cover
 import ./deduction { Findings, is_justified }
 import ./explanations { has_every_sender, is_best, is_in_doubt, is_needed }
-import ./gifts { Lists }
+import ./gifts { Lists, is_mailed_too_late }
 import ./missing { Patience, Shortfall, has_promise }
 
 pub data Thanks { at: Int, names: List<Text>, is_deduced: Bool }
@@ -74,6 +74,13 @@ pub fn Outline.new(lists: Lists, patience: Patience) -> Outline {
 
   claim every at in result.unsettled { cannot_be_settled(lists, result.findings.explanation, at) }
 
+  // The choices beside a parcel come from these, so none was mailed after it arrived.
+  claim every at, possible in result.findings.leeway.possible {
+    every index in possible {
+      not is_mailed_too_late(lists.promises[index], lists.parcels[at])
+    }
+  }
+
   // A gift that any best explanation lacks is listed, and if it's overdue it may be lost.
   claim every pairs: List<Int?> {
     every index, promise in lists.promises {
@@ -82,6 +89,11 @@ pub fn Outline.new(lists: Lists, patience: Patience) -> Outline {
           or (has_promise(result.on_the_way, index) and patience.may_be_in_the_mail(promise))
       }
     }
+  }
+
+  // A gift that was found to have come is under neither heading.
+  claim every index, may_be_missing in result.findings.leeway.may_be_missing {
+    if has_promise(result.lost, index) or has_promise(result.on_the_way, index) { may_be_missing }
   }
 
   // Nothing is called lost unless it's overdue, or listed together with a gift that is.
