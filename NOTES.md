@@ -8,6 +8,10 @@
 - **Is it enough to weigh part of a long answer?** A guest with several gifts may say yes to several parcels. If they could give some number of yeses in more than 5,000 ways, as with three among 33 parcels, we only weigh the yeses before that. The stated gain still holds, but such a guest may be passed over for one who settles less. Weighing every answer could take years.
 - **Which answers "fit the lists"?** Those that agree with some way of explaining the most gifts, even one in which a guest's promise goes to some other parcel than the one with their card. Any other answer may settle less than the report says.
 - **When does a mailing week start?** On the date that's written, and it lasts seven days. A parcel that arrived on that first day may be paired with it.
+- **Should an arrival after today be refused?** It's accepted, so that `--today` can be any date. But 2027-12-20, written for 2026-12-20, can then be deduced to be a gift that isn't mailed yet.
+- **Should more cells count as blank?** Only those listed below do. So "??", "—" or "no note" under `from` is thanked as a name, and rows with "no" under `group` become one gift.
+- **Should look-alike guests or groups among the promises get a warning?** They get none, since Dan and Jan may both be guests. But "Rosa" and "Aunt Rosa" are then both thanked for a group's gift, and "stroller" and "stroler" are two gifts, with no warning unless one has a single member.
+- **Should there be a way to write "she sent it alone"?** There's none, since one name on a card may stand for a group. If Ann is in a group too, her parcel can stay uncertain until another member is put under `not from`.
 
 ## Rules that must always hold
 1. Nobody is named as a certain sender on a guess: ruling out that pairing has to leave fewer gifts explained.
@@ -19,14 +23,14 @@
 
 ## Other rules
 - A card fits a promise if it has one of the promise's senders on it, and no other guest who made a promise. Anyone else on the card is thanked too.
-- A card that names all of a promise's senders takes that promise ahead of a parcel with no card. A card from just one member of a group doesn't.
+- A card that names all the senders of each promise that it fits takes one of them ahead of a parcel with no card. A card that may be from just one member of a group doesn't.
 - A parcel only joins the thank-you list once all of its senders are known, so one with Ann's card waits while it might be her group's gift.
 - The rows of a group pool their clues, and it's a mistake for them to disagree.
 - A promise with no mailing date may be lost as soon as nothing that fits it has come.
 - When several promises compete for too few parcels, they're listed together, and may be lost if any of them is overdue.
 - With no parcel in doubt, the question is about the first gift that may be lost, and failing that about the first parcel that nothing explains.
 - An unknown column is refused, since a misspelled one would lose its clues.
-- A row may leave off its last cells, but one with more cells than the header is refused, even if they're blank.
+- A row may leave off its last cells, but one with more cells than the header is refused, even if they're blank. A stray comma in a shorter row goes unnoticed.
 - A cell that says ?, -, n/a, none, no card or unknown counts as blank, except under `gift`.
 - A list may be separated by commas, semicolons, tabs or bars, as its header shows. It has to be UTF-8.
 - The thanks give the names on the card first, and then the others in sorted order.
