@@ -303,3 +303,69 @@ test "a guest with several gifts has each no written down, beside a yes" with sc
     expect asked.ends_with("  For each no, put Ann in that parcel's \"not from\" column.\n")
   })
 }
+
+fn run_on_the_7th(parcels: Str, promises: Str) -> CommandResult {
+  write_file("parcels.csv", parcels)
+  write_file("promises.csv", promises)
+  run_command("parcels.csv promises.csv --today 2027-01-07")
+}
+
+// The report when every parcel is thanked and nothing is missing.
+fn settled_report(thanks: [Text]) -> Text {
+  "Thank-you list\n  {thanks.join("\n  ")}\n\nAsk next\n  Nothing for now.\n"
+}
+
+test "a way of saying that there's no card isn't thanked" with scenarios {
+  parcels = """
+    gift,arrived,category,from
+    rattle,2026-12-20,toy,no note
+    board book,2026-12-21,book,—
+    bib,2026-12-22,clothes,(No card)
+    towel,2026-12-23,bath,Di; ??
+    """
+  promises = "from,category,mailed\nAnn,toy,not sure\nBob,book,...\nCy,clothes,\nDi,bath,\n"
+  stdout = settled_report([
+    "Ann: rattle (row 2), deduced",
+    "Bob: board book (row 3), deduced",
+    "Cy: bib (row 4), deduced",
+    "Di: towel (row 5)",
+  ])
+  with_lists("", "", () => {
+    expect run_on_the_7th(parcels, promises) == CommandResult { stdout }
+  })
+}
+
+test "a shop that isn't known rules nobody out" with scenarios {
+  parcels = "gift,arrived,category,shop\nrattle,2026-12-20,toy,Etsy\n"
+  promises = "from,category,shop\nAnn,toy,??\nBob,toy,\n"
+  stdout = """
+    Thank-you list
+      Nobody yet.
+
+    Sender not certain
+      rattle (row 2): Ann; or Bob
+
+    May be lost
+      At least 1 of these 2 hasn't come:
+        Ann (toy)
+        Bob (toy)
+
+    Ask next
+      Ann: Did you send this, alone or with others?
+        rattle (row 2)
+      Any answer that fits the lists adds at least 1 gift to the thank-you list.
+      For a yes, put all of that parcel's senders in its "from" column.
+      For a no, put Ann in its "not from" column.
+
+    """
+  with_lists("", "", () => {
+    expect run_on_the_7th(parcels, promises) == CommandResult { stdout }
+  })
+}
+
+test "a row of blanks is skipped, as an empty one is" with scenarios {
+  with_lists("", "", () => {
+    expect run_on_the_7th("gift,arrived\n,?\nbib,2027-01-02", "from,shop\n-,-\nAnn")
+      == CommandResult { stdout: settled_report(["Ann: bib (row 3), deduced"]) }
+  })
+}
