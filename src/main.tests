@@ -161,12 +161,15 @@ test "a damaged list gives a report or a message" (
   })
 }
 
-// Writes the shower's two files, runs the command on them and reads what it prints.
-fn report_on(shower: Lists, seed: u64, options: Str = "--today 2027-01-20") -> Report {
-  files = written.files(shower, seed)
+fn run_on_files(files: written.Files, options: Str = "--today 2027-01-20") -> CommandResult {
   write_file("parcels.csv", files.parcels)
   write_file("promises.csv", files.promises)
-  result = run_command("parcels.csv promises.csv {options}")
+  run_command("parcels.csv promises.csv {options}")
+}
+
+// Writes the shower's two files, runs the command on them and reads what it prints.
+fn report_on(shower: Lists, seed: u64, options: Str = "--today 2027-01-20") -> Report {
+  result = run_on_files(written.files(shower, seed), options)
   expect result.exit_code == 0
   Report(result.stdout)
 }
@@ -305,9 +308,7 @@ test "a guest with several gifts has each no written down, beside a yes" with sc
 }
 
 fn run_on_the_7th(parcels: Str, promises: Str) -> CommandResult {
-  write_file("parcels.csv", parcels)
-  write_file("promises.csv", promises)
-  run_command("parcels.csv promises.csv --today 2027-01-07")
+  run_on_files(written.Files { parcels, promises }, "--today 2027-01-07")
 }
 
 // The report when every parcel is thanked and nothing is missing.
@@ -367,5 +368,15 @@ test "a row of blanks is skipped, as an empty one is" with scenarios {
   with_lists("", "", () => {
     expect run_on_the_7th("gift,arrived\n,?\nbib,2027-01-02", "from,shop\n-,-\nAnn")
       == CommandResult { stdout: settled_report(["Ann: bib (row 3), deduced"]) }
+  })
+}
+
+test "a cell that counts as blank gives the same report as an empty one" (start: u64)
+    with scenarios {
+  for_some_seeds(start, seed => {
+    shower = model.any_shower(seed)
+    plain = run_on_files(written.files(shower, seed, leaves_blanks_empty: true))
+    expect plain.exit_code == 0
+    expect run_on_files(written.files(shower, seed)) == plain
   })
 }

@@ -49,6 +49,7 @@ test "a mailing is a day, or the seven days from a date" {
 
 test "a parcel that makes no sense is refused" {
   expect parcel_complaint(",2027-01-09") == `"gift" has to say what came`
+  expect parcel_complaint("??,") == `"arrived" needs a date`
   expect parcel_complaint("bib,") == `"arrived" needs a date`
   expect parcel_complaint("bib,2027-02-30") == `"2027-02-30" isn't a date like 2027-01-04`
   expect parcel_complaint("bib,2027-01-09,2027-01-10")

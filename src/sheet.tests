@@ -29,6 +29,11 @@ test "a cell may be blank, left off or marked as unknown" {
   for row in rows { expect row.item("shop") is none }
 }
 
+test "anything else is taken as written" {
+  word = each("Ann?", "(Ann)", "🎁", "❤️", "?🎁?", "+", "0", "No", "NA", "no-name", "none yet")
+  expect rows_of("from\n{word}")[0].items("from") == [word]
+}
+
 test "a cell can't send control codes to the terminal" {
   expect rows_of("from\nAnn  \u{1b}[2J")[0].text("from") == "Ann \u{fffd}[2J"
 }

@@ -7,7 +7,7 @@ import ./model
 
 pub data Files { parcels: Text, promises: Text }
 
-type Writer { rng: random.Rng }
+type Writer { rng: random.Rng, leaves_blanks_empty: Bool }
 
 // These come along when text is pasted from a chat, a web page or a contact card.
 const unseen: List<Text> = [
@@ -19,6 +19,14 @@ const unseen: List<Text> = [
   "\u{2068}",
   "\u{fe0f}",
   "\u{feff}",
+]
+
+const punctuation: List<Text> = [
+  "?", "??", "-", "—", "...", "…", "(", ")", "[", "]", "“", "”", "*", "_", "/", "¿", "？", " ! ",
+]
+
+const words_for_nothing: List<Text> = [
+  "", "n/a", "none", "unknown", "not sure", "no card", "no note", "no name",
 ]
 
 fn spellings(word: Str) -> List<Text> {
@@ -46,17 +54,28 @@ fn Writer.paste(edit self, text: Str) -> Text {
   if @rng.below(4) > 0 { text } else { "{@pick(unseen)}{unicode.trim(text)}{@pick(unseen)}" }
 }
 
-fn Writer.blank(edit self) -> Text { @paste(@pick(["", "", " ", "?", "-", "N/A", "no card"])) }
+fn Writer.marks(edit self) -> Text {
+  if @rng.below(2) == 0 { @pick(punctuation) } else { "" }
+}
+
+fn Writer.blank(edit self) -> Text {
+  word = if @rng.below(2) == 0 { @pick(words_for_nothing) } else { "" }
+  cell = @paste("{@marks()}{@pick(spellings(word))}{@marks()}")
+
+  // It's drawn either way, so that the rest of the file comes out the same.
+  if @leaves_blanks_empty { "" } else { cell }
+}
 
 fn Writer.word(edit self, word: Text?) -> Text {
   @paste(@pick(spellings(word else return @blank())))
 }
 
-// Now and then the first word is written again, perhaps in another spelling.
+// Now and then the first word is written again, perhaps in another spelling, or an item is blank.
 fn Writer.words(edit self, words: [Text]) -> Text {
   if words.is_empty() { return @blank() }
   var items = words.map(word => @word(word))
   if @rng.below(4) == 0 { items.push(@word(words[0])) }
+  if @rng.below(4) == 0 { items.insert(@rng.below(items.size + 1), @blank()) }
   items.join(@pick([";", "; ", "\n"]))
 }
 
@@ -142,7 +161,8 @@ fn Writer.sheet(edit self, header: [Text], rows: [List<Text>]) -> Text {
   @rng.shuffle(edit order)
 
   var text = order.map(at => @word(header[at])).join(separator) + line_end
-  for row in rows {
+  blank_row = header.map(column => if column == "gift" { "" } else { @blank() })
+  for row in rows + List.filled(@rng.below(2), blank_row) {
     cells = order.map(at => {
       if row[at].has(';') or row[at].has('\n') { "\"{row[at]}\"" } else { row[at] }
     })
@@ -153,9 +173,9 @@ fn Writer.sheet(edit self, header: [Text], rows: [List<Text>]) -> Text {
   text
 }
 
-pub fn files(shower: Lists, seed: u64) -> Files {
+pub fn files(shower: Lists, seed: u64, leaves_blanks_empty: Bool = false) -> Files {
   // The shower may have been drawn from the same seed.
-  var writer = Writer { rng: random.new(~seed) }
+  var writer = Writer { rng: random.new(~seed), leaves_blanks_empty }
   parcel_rows = shower.parcels.map(parcel => writer.parcel_row(parcel))
   promise_rows = writer.promise_rows(shower.promises)
   Files {
