@@ -9,7 +9,7 @@
 - **Which answers "fit the lists"?** Those that agree with some way of explaining the most gifts, even one in which a guest's promise goes to some other parcel than the one with their card. Any other answer may settle less than the report says.
 - **When does a mailing week start?** On the date that's written, and it lasts seven days. A parcel that arrived on that first day may be paired with it.
 - **Should an arrival after today be refused?** It's accepted, so that `--today` can be any date. But 2027-12-20, written for 2026-12-20, can then be deduced to be a gift that isn't mailed yet.
-- **Should more cells count as blank?** Only those listed below do. So "??", "—" or "no note" under `from` is thanked as a name, and rows with "no" under `group` become one gift.
+- **Should more cells count as blank?** Only those in README.md do. So rows with "no" under `group` become one gift.
 - **Should look-alike guests or groups among the promises get a warning?** They get none, since Dan and Jan may both be guests. But "Rosa" and "Aunt Rosa" are then both thanked for a group's gift, and "stroller" and "stroler" are two gifts, with no warning unless one has a single member.
 - **Should there be a way to write "she sent it alone"?** There's none, since one name on a card may stand for a group. If Ann is in a group too, her parcel can stay uncertain until another member is put under `not from`.
 
@@ -20,6 +20,7 @@
 4. If elimination can name the senders, they're named, and a pairing that's still possible is never hidden.
 5. Every parcel is in the report exactly once, and a promised gift that may not have come is never left out.
 6. The question asked is the most useful one, by the answers that are weighed. Its answer settles at least as much as the report says, and the guest isn't asked about those parcels again.
+7. A cell that counts as blank gives the same report as an empty one.
 
 ## Other rules
 - A card fits a promise if it has one of the promise's senders on it, and no other guest who made a promise. Anyone else on the card is thanked too.
@@ -31,6 +32,7 @@
 - With no parcel in doubt, the question is about the first gift that may be lost, and failing that about the first parcel that nothing explains.
 - An unknown column is refused, since a misspelled one would lose its clues.
 - A row may leave off its last cells, but one with more cells than the header is refused, even if they're blank. A stray comma in a shorter row goes unnoticed.
-- A cell that says ?, -, n/a, none, no card or unknown counts as blank, except under `gift`.
+- Punctuation is what Unicode calls so. That takes in *, # and ‼, even when it's drawn as an emoji, but not symbols such as +, ~ and <.
+- A row in which every cell counts as blank is skipped, as an empty row is.
 - A list may be separated by commas, semicolons, tabs or bars, as its header shows. It has to be UTF-8.
 - The thanks give the names on the card first, and then the others in sorted order.

@@ -11,7 +11,9 @@ pub data Columns { required: List<Text>, optional: List<Text> }
 pub type Row { pub readonly number: Size, cells: Map<Text, Text> }
 
 // People write these where they could have left a cell blank.
-const words_for_blank: List<Text> = ["", "?", "-", "n/a", "none", "no card", "unknown"]
+const words_for_blank: List<Text> = [
+  "", "n/a", "none", "unknown", "not sure", "no card", "no note", "no name",
+]
 
 const item_separators = ascii_set(";\n")
 
@@ -37,7 +39,30 @@ pub fn key(text: Str) -> Text {
   unicode.name_key(tidy(unicode.split_where(text, unicode.is_default_ignorable).join("")))
 }
 
-fn says_something(text: Str) -> Bool { not words_for_blank.has(key(text)) }
+// A symbol, such as an emoji, isn't punctuation.
+fn is_punctuation(char: Char) -> Bool { unicode.category(char).label.starts_with("P") }
+
+// Returns the key without the punctuation and spaces at its ends.
+fn bare_key(text: Str) -> Text {
+  unicode.trim_where(key(text), char => char.is_space() or is_punctuation(char))
+}
+
+fn says_something(text: Str) -> Bool { not words_for_blank.has(bare_key(text)) }
+
+fn items_in(cell: Str) -> List<Text> {
+  cell.split_in(item_separators).map(item => tidy(item)).filter(item => says_something(item))
+}
+
+fn is_blank_row(cells: [Text], header: [Text]) -> Bool {
+  for at, cell in cells {
+    // Even "?" is taken as written under "gift", or under no heading.
+    column = header.get(at) else ""
+    is_blank = if column is "gift" | "" { tidy(cell).is_empty() } else { items_in(cell).is_empty() }
+    if not is_blank { return false }
+  }
+
+  true
+}
 
 pub fn Row.mistake(self, take message: Text) -> Mistake { Mistake { row: @number, message } }
 
@@ -45,10 +70,7 @@ pub fn Row.mistake(self, take message: Text) -> Mistake { Mistake { row: @number
 pub fn Row.text(self, column: Str) -> Text { tidy(@cells.get(column) else "") }
 
 // Returns the items in a cell, which has a semicolon or a line break between them.
-pub fn Row.items(self, column: Str) -> List<Text> {
-  cell = @cells.get(column) else return []
-  cell.split_in(item_separators).map(item => tidy(item)).filter(item => says_something(item))
-}
+pub fn Row.items(self, column: Str) -> List<Text> { items_in(@cells.get(column) else "") }
 
 // Returns the cell's only item, or none if it's blank.
 pub fn Row.item(self, column: Str) -> Text? {
@@ -113,7 +135,7 @@ pub fn read(text: Str, columns: Columns) -> List<Row> fails Mistake {
     }
 
     if not has_row { break }
-    if reader.row.all(cell => tidy(cell).is_empty()) { continue }
+    if is_blank_row(reader.row, header else []) { continue }
 
     if header is some(names) {
       rows.push(read_row(reader.row, reader.row_number, names))
