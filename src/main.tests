@@ -380,3 +380,43 @@ test "a cell that counts as blank gives the same report as an empty one" (start:
     expect run_on_files(written.files(shower, seed)) == plain
   })
 }
+
+test "guests with a no under group aren't joined" with scenarios {
+  parcels = """
+    gift,arrived,category
+    rattle,2026-12-20,toy
+    board book,2026-12-21,book
+    stroller,2026-12-22,gear
+    bib,2026-12-23,clothes
+    towel,2026-12-24,bath
+    """
+  promises = """
+    from,category,group
+    Ann,toy,no
+    Bob,book,No.
+    Cy,gear,pram
+    Di,,pram
+    Ed,clothes,FALSE
+    Flo,,FALSE
+    """
+  stdout = settled_report([
+    "Ann: rattle (row 2), deduced",
+    "Bob: board book (row 3), deduced",
+    "Cy and Di: stroller (row 4), deduced",
+    "Ed: bib (row 5), deduced",
+    "Flo: towel (row 6), deduced",
+  ])
+  with_lists("", "", () => {
+    expect run_on_the_7th(parcels, promises) == CommandResult { stdout }
+  })
+}
+
+test "a yes under group is a mistake" with scenarios {
+  promises = "from,group\nAnn; Bob,Yes\nCy; Di,yes\n"
+  with_lists("", "", () => {
+    expect run_on_the_7th("gift,arrived\nstroller,2026-12-20\n", promises) == CommandResult {
+      exit_code: 1,
+      stderr: "who-sent: promises.csv, row 2: a group needs a name of its own, not \"Yes\"\n",
+    }
+  })
+}
