@@ -95,6 +95,19 @@ test "a group's rows have to agree" {
   }
 }
 
+test "a yes is never a group's name, however it's written" (seed: u64) {
+  yes = written.punctuated(each("yes", "true"), seed)
+  for cell in [yes, "crib; {yes}"] {
+    expect promise_complaint("Ann,,{cell}").starts_with("a group needs a name of its own")
+  }
+}
+
+test "yes and no are ordinary words in a longer name, and in any other column" {
+  word: Text = each("yes", "true", "no", "false")
+  expect promises_in("from,group,category,shop\n{word},{word} way,{word},{word}")
+    == [Promise { senders: [word], group: "{word} way", category: word, shop: word }]
+}
+
 fn as_meant(words: [Text]) -> List<Text> { words.map(word => meant(word)).sorted() }
 
 test "a drawn shower reads back, however it's spelled and spread over rows" (seed: u64) {

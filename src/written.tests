@@ -58,9 +58,20 @@ fn Writer.marks(edit self) -> Text {
   if @rng.below(2) == 0 { @pick(punctuation) } else { "" }
 }
 
-fn Writer.blank(edit self) -> Text {
-  word = if @rng.below(2) == 0 { @pick(words_for_nothing) } else { "" }
-  cell = @paste("{@marks()}{@pick(spellings(word))}{@marks()}")
+fn Writer.punctuate(edit self, word: Str) -> Text {
+  @paste("{@marks()}{@pick(spellings(word))}{@marks()}")
+}
+
+// Returns the word in any spelling, perhaps with punctuation at its ends.
+pub fn punctuated(word: Str, seed: u64) -> Text {
+  var writer = Writer { rng: random.new(seed), leaves_blanks_empty: false }
+  writer.punctuate(word)
+}
+
+fn Writer.blank(edit self, column: Str = "") -> Text {
+  var word = if @rng.below(2) == 0 { @pick(words_for_nothing) } else { "" }
+  if column == "group" and @rng.below(2) == 0 { word = @pick(["no", "false"]) }
+  cell = @punctuate(word)
 
   // It's drawn either way, so that the rest of the file comes out the same.
   if @leaves_blanks_empty { "" } else { cell }
@@ -116,7 +127,7 @@ fn Writer.lone_row(edit self, promise: Promise) -> List<Text> {
     @blank()
   }
 
-  [@words(senders), @blank(), @word(promise.category), @word(promise.shop), mailed]
+  [@words(senders), @blank("group"), @word(promise.category), @word(promise.shop), mailed]
 }
 
 // Each member and each clue is on one of the rows, and may be on others too.
@@ -161,7 +172,7 @@ fn Writer.sheet(edit self, header: [Text], rows: [List<Text>]) -> Text {
   @rng.shuffle(edit order)
 
   var text = order.map(at => @word(header[at])).join(separator) + line_end
-  blank_row = header.map(column => if column == "gift" { "" } else { @blank() })
+  blank_row = header.map(column => if column == "gift" { "" } else { @blank(column) })
   for row in rows + List.filled(@rng.below(2), blank_row) {
     cells = order.map(at => {
       if row[at].has(';') or row[at].has('\n') { "\"{row[at]}\"" } else { row[at] }
