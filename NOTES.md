@@ -9,7 +9,6 @@
 - **Which answers "fit the lists"?** Those that agree with some way of explaining the most gifts, even one in which a guest's promise goes to some other parcel than the one with their card. Any other answer may settle less than the report says.
 - **When does a mailing week start?** On the date that's written, and it lasts seven days. A parcel that arrived on that first day may be paired with it.
 - **Should an arrival after today be refused?** It's accepted, so that `--today` can be any date. But 2027-12-20, written for 2026-12-20, can then be deduced to be a gift that isn't mailed yet.
-- **Should more cells count as blank?** Only those in README.md do. So rows with "no" under `group` become one gift.
 - **Should look-alike guests or groups among the promises get a warning?** They get none, since Dan and Jan may both be guests. But "Rosa" and "Aunt Rosa" are then both thanked for a group's gift, and "stroller" and "stroler" are two gifts, with no warning unless one has a single member.
 - **Should there be a way to write "she sent it alone"?** There's none, since one name on a card may stand for a group. If Ann is in a group too, her parcel can stay uncertain until another member is put under `not from`.
 

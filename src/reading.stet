@@ -197,6 +197,11 @@ fn Reader.promise(edit self, row: Row) -> Promise {
   prove @knows_all(senders)
   if senders.is_empty() { fail row.mistake("\"from\" needs a name") }
 
+  // Every row with a yes would become the same gift.
+  if row.items("group").first_where(item => sheet.says_yes(item)) is some(yes) {
+    fail row.mistake("a group needs a name of its own, not \"{yes}\"")
+  }
+
   Promise {
     senders,
     group: @word(:group, row, "group"),

@@ -47,17 +47,32 @@ fn bare_key(text: Str) -> Text {
   unicode.trim_where(key(text), char => char.is_space() or is_punctuation(char))
 }
 
-fn says_something(text: Str) -> Bool { not words_for_blank.has(bare_key(text)) }
+pub fn says_yes(text: Str) -> Bool { bare_key(text) is "yes" | "true" }
 
-fn items_in(cell: Str) -> List<Text> {
-  cell.split_in(item_separators).map(item => tidy(item)).filter(item => says_something(item))
+fn says_something(column: Str, text: Str) -> Bool {
+  word = bare_key(text)
+
+  // Some hosts read this heading as "is it a group gift?".
+  if column == "group" and word is "no" | "false" { return false }
+  not words_for_blank.has(word)
+}
+
+fn items_in(column: Str, cell: Str) -> List<Text> {
+  cell.split_in(item_separators)
+    .map(item => tidy(item))
+    .filter(item => says_something(column, item))
 }
 
 fn is_blank_row(cells: [Text], header: [Text]) -> Bool {
   for at, cell in cells {
     // Even "?" is taken as written under "gift", or under no heading.
     column = header.get(at) else ""
-    is_blank = if column is "gift" | "" { tidy(cell).is_empty() } else { items_in(cell).is_empty() }
+    is_blank = if column is "gift" | "" {
+      tidy(cell).is_empty()
+    } else {
+      items_in(column, cell).is_empty()
+    }
+
     if not is_blank { return false }
   }
 
@@ -70,7 +85,7 @@ pub fn Row.mistake(self, take message: Text) -> Mistake { Mistake { row: @number
 pub fn Row.text(self, column: Str) -> Text { tidy(@cells.get(column) else "") }
 
 // Returns the items in a cell, which has a semicolon or a line break between them.
-pub fn Row.items(self, column: Str) -> List<Text> { items_in(@cells.get(column) else "") }
+pub fn Row.items(self, column: Str) -> List<Text> { items_in(column, @cells.get(column) else "") }
 
 // Returns the cell's only item, or none if it's blank.
 pub fn Row.item(self, column: Str) -> Text? {
