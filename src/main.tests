@@ -420,3 +420,24 @@ test "a yes under group is a mistake" with scenarios {
     }
   })
 }
+
+test "an arrival in the wrong year is a mistake" with scenarios {
+  parcels = "gift,arrived,category\nrattle,2027-12-20,toy\n"
+  promises = "from,category,mailed\nAnn,toy,week of 2027-01-11\n"
+  with_lists("", "", () => {
+    expect run_on_the_7th(parcels, promises) == CommandResult {
+      exit_code: 1,
+      stderr: "who-sent: parcels.csv, row 2: the arrival on 2027-12-20 is after today, 2027-01-07\n",
+    }
+  })
+}
+
+test "by the computer's date too, a parcel may arrive today but not tomorrow" with scenarios {
+  // The simulated clock starts on 2027-03-01.
+  with_lists("gift,arrived\nbib,2027-03-01\nhat,2027-03-02", "from\nAnn", () => {
+    expect run_command("parcels.csv promises.csv") == CommandResult {
+      exit_code: 1,
+      stderr: "who-sent: parcels.csv, row 3: the arrival on 2027-03-02 is after today, 2027-03-01\n",
+    }
+  })
+}
