@@ -13,6 +13,11 @@ import ./report
 import ./sheet { Mistake }
 import ./warnings
 
+// No report is written from a list with a parcel that arrived after today.
+claim before report.write(lists, patience) {
+  every parcel in lists.parcels { parcel.arrived <= patience.today }
+}
+
 // Works out who sent the baby shower gifts that came without a note. Both lists are CSV files, with
 // the columns' names in the first row. Dates look like 2027-01-04, and semicolons go between names.
 data Options {

@@ -441,3 +441,18 @@ test "by the computer's date too, a parcel may arrive today but not tomorrow" wi
     }
   })
 }
+
+test "a list is refused just if a parcel arrived after today" (start: u64) with scenarios {
+  for_some_seeds(start, seed => {
+    shower = model.any_shower(seed)
+    today = january(5 + Int(seed % 7))
+    result = run_on_files(written.files(shower, seed), "--today {today}")
+    if shower.parcels.first_where(parcel => parcel.arrived > today) is some(late) {
+      expect result.exit_code == 1 and result.stdout == ""
+      expect result.stderr.starts_with("who-sent: parcels.csv, row {late.row}: ")
+      expect result.stderr.ends_with(" is after today, {today}\n")
+    } else {
+      expect result.exit_code == 0
+    }
+  })
+}
