@@ -8,7 +8,6 @@
 - **Is it enough to weigh part of a long answer?** A guest with several gifts may say yes to several parcels. If they could give some number of yeses in more than 5,000 ways, as with three among 33 parcels, we only weigh the yeses before that. The stated gain still holds, but such a guest may be passed over for one who settles less. Weighing every answer could take years.
 - **Which answers "fit the lists"?** Those that agree with some way of explaining the most gifts, even one in which a guest's promise goes to some other parcel than the one with their card. Any other answer may settle less than the report says.
 - **When does a mailing week start?** On the date that's written, and it lasts seven days. A parcel that arrived on that first day may be paired with it.
-- **Should an arrival after today be refused?** It's accepted, so that `--today` can be any date. But 2027-12-20, written for 2026-12-20, can then be deduced to be a gift that isn't mailed yet.
 - **Should look-alike guests or groups among the promises get a warning?** They get none, since Dan and Jan may both be guests. But "Rosa" and "Aunt Rosa" are then both thanked for a group's gift, and "stroller" and "stroler" are two gifts, with no warning unless one has a single member.
 - **Should there be a way to write "she sent it alone"?** There's none, since one name on a card may stand for a group. If Ann is in a group too, her parcel can stay uncertain until another member is put under `not from`.
 
@@ -20,6 +19,7 @@
 5. Every parcel is in the report exactly once, and a promised gift that may not have come is never left out.
 6. The question asked is the most useful one, by the answers that are weighed. Its answer settles at least as much as the report says, and the guest isn't asked about those parcels again.
 7. A cell that counts as blank gives the same report as an empty one.
+8. No report is printed from a list with a parcel that arrived after today.
 
 ## Other rules
 - A card fits a promise if it has one of the promise's senders on it, and no other guest who made a promise. Anyone else on the card is thanked too.

@@ -51,13 +51,15 @@ fn local_date() -> Date {
 }
 
 fn run(options: Options) {
+  today = options.today else local_date()
+
   // The promises are read first, so that the report uses the host's spellings.
   var reader = reading.Reader()
   promises = read_list(options.promises, text => reader.promises(text))
-  parcels = read_list(options.parcels, text => reader.parcels(text))
+  parcels = read_list(options.parcels, text => reader.parcels(text, today))
   lists = Lists(parcels, promises)
 
-  patience = Patience { today: options.today else local_date(), days_in_the_mail: options.wait }
+  patience = Patience { today, days_in_the_mail: options.wait }
   output = report.write(lists, patience)
   io.write_stdout(output) catch e {
     fail Failure { exit_code: 3, message: "the report is incomplete: {e.text()}" }

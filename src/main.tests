@@ -273,7 +273,8 @@ fn as_printed(promise: Promise) -> Expected {
 test "each gift that may not have come is under the right heading" (start: u64) with scenarios {
   for_some_seeds(start, seed => {
     shower = model.any_shower(seed)
-    today = 5 + Int(seed % 23)
+    last_arrival = shower.parcels.map(parcel => Int(parcel.arrived.day)).max() else 1
+    today = max(5 + Int(seed % 23), last_arrival)
     wait = Int(seed % 11)
     report = report_on(shower, seed, "--today {january(today)} --wait {wait}")
 

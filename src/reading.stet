@@ -145,8 +145,8 @@ spec fn is_parcel_in(row: Row, parcel: Parcel) -> Bool {
     and postmark == parcel.postmark
 }
 
-fn Reader.parcel(edit self, row: Row) -> Parcel {
-  claim if succeeds { is_parcel_in(row, result) }
+fn Reader.parcel(edit self, row: Row, today: Date) -> Parcel {
+  claim if succeeds { is_parcel_in(row, result) and result.arrived <= today }
   claim if succeeds { @knows_all(result.card) }
 
   gift = row.text("gift")
@@ -161,6 +161,10 @@ fn Reader.parcel(edit self, row: Row) -> Parcel {
     postmark: date_in(row, "postmark"),
     card: @words(:name, row, "from"),
     not_from: @words(:name, row, "not from"),
+  }
+
+  if parcel.arrived > today {
+    fail row.mistake("the arrival on {parcel.arrived} is after today, {today}")
   }
 
   if parcel.postmark is some(day) and day > parcel.arrived {
@@ -211,7 +215,7 @@ fn Reader.promise(edit self, row: Row) -> Promise {
   }
 }
 
-pub fn Reader.parcels(edit self, text: Str) -> List<Parcel> {
+pub fn Reader.parcels(edit self, text: Str, today: Date) -> List<Parcel> {
   // Each row is a parcel, with just its dates, names and clues.
   claim if succeeds {
     rows = sheet.read(text, parcel_columns)
@@ -219,17 +223,17 @@ pub fn Reader.parcels(edit self, text: Str) -> List<Parcel> {
   }
 
   claim if succeeds {
-    every parcel in result { @knows_all(parcel.card) }
+    every parcel in result { @knows_all(parcel.card) and parcel.arrived <= today }
   }
 
   rows = sheet.read(text, parcel_columns)
   var parcels = List<Parcel>()
   for done, row in rows {
     invariant parcels.size == done and every at in 0..done { is_parcel_in(rows[at], parcels[at]) }
-    invariant every parcel in parcels { @knows_all(parcel.card) }
+    invariant every parcel in parcels { @knows_all(parcel.card) and parcel.arrived <= today }
     invariant @remembers(old self)
 
-    parcels.push(@parcel(row))
+    parcels.push(@parcel(row, today))
   }
 
   parcels

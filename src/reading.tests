@@ -2,6 +2,8 @@ import ./model
 import ./samples { january, mailed_between }
 import ./written { meant }
 
+const today = january(20)
+
 fn promises_in(text: Str) -> List<Promise> {
   var reader = Reader()
   reader.promises(text)
@@ -9,7 +11,10 @@ fn promises_in(text: Str) -> List<Promise> {
 
 fn parcel_complaint(row: Str) -> Text {
   var reader = Reader()
-  _ = reader.parcels("gift,arrived,postmark,from,not from\n{row}") catch e { return e.message }
+  _ = reader.parcels("gift,arrived,postmark,from,not from\n{row}", today) catch e {
+    return e.message
+  }
+
   "none"
 }
 
@@ -23,11 +28,11 @@ test "both sheets share the first spelling of each word" {
   expect reader.promises("from,category,shop,notes\nZoë; Ann  Lee; ann lee,Book,Etsy,by phone")
     == [Promise { senders: ["Ann Lee", "Zoë"], category: "Book", shop: "Etsy" }]
 
-  parcels = reader.parcels("""
+  text = """
     gift,arrived,category,shop,postmark,from,not from
     Moon book,2027-01-09,book; toy,ETSY,2027-01-09,ZOË,ANN LEE
-    """)
-  expect parcels == [
+    """
+  expect reader.parcels(text, today) == [
     Parcel {
       row: 2,
       gift: "Moon book",
@@ -115,7 +120,7 @@ test "a drawn shower reads back, however it's spelled and spread over rows" (see
   files = written.files(shower, seed)
   var reader = Reader()
   promises = reader.promises(files.promises)
-  parcels = reader.parcels(files.parcels)
+  parcels = reader.parcels(files.parcels, today)
 
   expect shower.promises == promises.map(promise => Promise {
     senders: as_meant(promise.senders),

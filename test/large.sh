@@ -16,36 +16,36 @@ expect_lines() {
 # With no clues, anyone could have sent anything.
 rows gift,arrived 300 'gift %d,2027-01-02' > parcels.csv
 rows from 300 'Guest %d' > promises.csv
-"$PROGRAM" parcels.csv promises.csv > out
+"$PROGRAM" parcels.csv promises.csv --today 2027-01-07 > out
 expect_lines 0 deduced
 expect_lines 300 '; or Guest 300$'
 expect_lines 1 '^  Guest 1: Which of these'
 
 # One guest and one group made all of the promises.
 { rows from 150 Ann; rows '' 150 'Ann; Bob'; } > promises.csv
-"$PROGRAM" parcels.csv promises.csv > out 2> err
+"$PROGRAM" parcels.csv promises.csv --today 2027-01-07 > out 2> err
 expect_lines 1 '^  Bob: Which of these'
 
 # The first parcel fits one promise, and each later one is settled by those before it.
 rows gift,arrived 1000 'gift %d,%04d-01-02' > parcels.csv
 rows from,mailed 1000 'Guest %d,%04d-01-01' > promises.csv
-"$PROGRAM" parcels.csv promises.csv > out
+"$PROGRAM" parcels.csv promises.csv --today 2027-01-07 > out
 expect_lines 1000 '^  Guest \([0-9]*\): gift \1 (row [0-9]*), deduced$'
 
 # The parcels come in 500 ties, and each parcel's doubt has to be confirmed.
 awk 'BEGIN { for (i = 0; i < 1000; i++) print "gift " i ",2027-01-02,kind " int(i / 2) }' > ties
 { echo gift,arrived,category; cat ties; } > parcels.csv
 { echo from,notes,category; sed 's/^gift/Guest/' ties; } > promises.csv
-"$PROGRAM" parcels.csv promises.csv > out
+"$PROGRAM" parcels.csv promises.csv --today 2027-01-07 > out
 expect_lines 1000 '^  gift [0-9]* (row [0-9]*): Guest [0-9]*; or Guest [0-9]*$'
 
 # Each guest sent two gifts, and could name any two parcels.
 rows gift,arrived 100 'gift %d,2027-01-02' > parcels.csv
 { rows from 50 'Guest %d'; rows '' 50 'Guest %d'; } > promises.csv
-"$PROGRAM" parcels.csv promises.csv > out
+"$PROGRAM" parcels.csv promises.csv --today 2027-01-07 > out
 expect_lines 1 'adds at least 2 gifts'
 
 # Gran sent half of them, and has far too many answers to weigh.
 { rows from 50 'Guest %d'; rows '' 50 Gran; } > promises.csv
-"$PROGRAM" parcels.csv promises.csv > out
+"$PROGRAM" parcels.csv promises.csv --today 2027-01-07 > out
 expect_lines 1 '^  Gran: Which of these'

@@ -18,13 +18,17 @@ expect_text() {
   grep -qF -- "$2" "$1" || { echo "expected '$2' in $1, but got: $(cat "$1")"; exit 1; }
 }
 
-printf 'gift,arrived\nquilt,2027-01-02\n' > parcels.csv
+printf 'gift,arrived\nquilt,2020-01-02\n' > parcels.csv
 printf 'from\nGran\n' > promises.csv
 expect_exit 0 "$PROGRAM" parcels.csv promises.csv
 expect_text out 'Gran: quilt (row 2), deduced'
 
 expect_exit 1 "$PROGRAM" promises.csv parcels.csv
 expect_text err 'no column called "gift"'
+
+printf 'gift,arrived\nquilt,9027-01-02\n' > future.csv
+expect_exit 1 "$PROGRAM" future.csv promises.csv
+expect_text err 'future.csv, row 2: the arrival on 9027-01-02 is after today'
 
 expect_exit 2 "$PROGRAM" missing promises.csv
 expect_text err 'no such file or folder'
