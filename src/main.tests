@@ -457,3 +457,22 @@ test "a list is refused just if a parcel arrived after today" (start: u64) with 
     }
   })
 }
+
+test "a guest is thanked once, with the host's apostrophe" with scenarios {
+  parcels = "gift,arrived,from\nstroller,2027-01-07,O’Neil; Bob\n"
+  promises = "from,mailed\nO'Neil; Bob,\nAnn,week of 2027-01-11\n"
+  stdout = """
+    Thank-you list
+      O'Neil and Bob: stroller (row 2)
+
+    Too soon to worry
+      Ann (mailing 2027-01-11 to 2027-01-17)
+
+    Ask next
+      Nothing for now.
+
+    """
+  with_lists("", "", () => {
+    expect run_on_the_7th(parcels, promises) == CommandResult { stdout }
+  })
+}
