@@ -3,7 +3,7 @@ import random
 import ./gifts { Lists, Parcel, Promise }
 import ./samples { every_matching, january, mailed_between }
 
-const guests: List<Text> = ["Ann", "Bob", "Cy", "Di Lee", "Zoë"]
+const guests: List<Text> = ["Ann", "Bob", "Cy", "Di O'Lee", "Zoë"]
 
 // Tim made no promise.
 pub const everyone: List<Text> = guests + ["Tim"]
@@ -29,9 +29,9 @@ fn drawn_promise(edit rng: random.Rng, index: Int) -> Promise {
   first = 1 + rng.below(10)
   Promise {
     senders: senders.sorted(),
-    group: if is_declared { "pool {index}" } else { none },
-    category: maybe(edit rng, ["book", "toy", "bib"]),
-    shop: maybe(edit rng, ["Etsy", "Target"]),
+    group: if is_declared { "mom's pool {index}" } else { none },
+    category: maybe(edit rng, ["kid's book", "toy", "bib"]),
+    shop: maybe(edit rng, ["Etsy", "Macy's"]),
     mailed: if rng.below(2) == 0 { mailed_between(first, first + more_days) } else { none },
   }
 }
@@ -45,8 +45,8 @@ pub fn small_shower(seed: u64) -> Lists {
       row: at + 2,
       gift: "gift {at}",
       arrived: january(5 + rng.below(6)),
-      categories: some_of(edit rng, ["book", "toy", "bib"], 3),
-      shop: maybe(edit rng, ["Etsy", "Target"]),
+      categories: some_of(edit rng, ["kid's book", "toy", "bib"], 3),
+      shop: maybe(edit rng, ["Etsy", "Macy's"]),
       postmark: if rng.below(5) == 0 { january(1 + rng.below(5)) } else { none },
       not_from: some_of(edit rng, guests, 15).filter(name => not card.has(name)),
       card,

@@ -21,6 +21,8 @@ const unseen: List<Text> = [
   "\u{feff}",
 ]
 
+const apostrophes: List<Text> = ["'", "’", "‘"]
+
 const punctuation: List<Text> = [
   "?", "??", "-", "—", "...", "…", "(", ")", "[", "]", "“", "”", "*", "_", "/", "¿", "？", " ! ",
 ]
@@ -43,8 +45,9 @@ fn spellings(word: Str) -> List<Text> {
 pub fn meant(pasted: Str) -> Text {
   var spelling: Text = pasted
   for mark in unseen { spelling = spelling.replace(mark, "") }
+  for mark in apostrophes { spelling = spelling.replace(mark, "'") }
 
-  capitalized = model.everyone + ["Etsy", "Target"]
+  capitalized = model.everyone + ["Etsy", "Macy's"]
   capitalized.first_where(word => spellings(word).has(spelling)) else spelling.lower_ascii()
 }
 
@@ -78,7 +81,8 @@ fn Writer.blank(edit self, column: Str = "") -> Text {
 }
 
 fn Writer.word(edit self, word: Text?) -> Text {
-  @paste(@pick(spellings(word else return @blank())))
+  spelling = @pick(spellings(word else return @blank()))
+  @paste(spelling.replace("'", @pick(apostrophes)))
 }
 
 // Now and then the first word is written again, perhaps in another spelling, or an item is blank.
