@@ -34,9 +34,10 @@ fn tidy(text: Str) -> Text {
 }
 
 // Two texts have the same key if they differ only in capitals, extra spaces, invisible characters
-// or how an accent was typed.
+// or how an accent or an apostrophe was typed.
 pub fn key(text: Str) -> Text {
-  unicode.name_key(tidy(unicode.split_where(text, unicode.is_default_ignorable).join("")))
+  visible = unicode.split_where(text, unicode.is_default_ignorable).join("")
+  unicode.name_key(tidy(visible)).replace("’", "'").replace("‘", "'")
 }
 
 // A symbol, such as an emoji, isn't punctuation.
