@@ -476,3 +476,15 @@ test "a guest is thanked once, with the host's apostrophe" with scenarios {
     expect run_on_the_7th(parcels, promises) == CommandResult { stdout }
   })
 }
+
+test "two senders of a gift who may be one guest get a warning" with scenarios {
+  parcels = "gift,arrived,category\nstroller,2026-12-20,gear\n"
+  promises = "from,category,group\nRosa; Bob,gear,stroller\nAunt Rosa,,stroller\n"
+  warning = `"Aunt Rosa" and "Rosa" share in a gift. If that's one guest, use one name`
+  with_lists("", "", () => {
+    expect run_on_the_7th(parcels, promises) == CommandResult {
+      stdout: settled_report(["Aunt Rosa, Bob and Rosa: stroller (row 2), deduced"]),
+      stderr: "who-sent: warning: {warning}\n",
+    }
+  })
+}
