@@ -100,3 +100,31 @@ test "a slip in either list is pointed out, whatever the other rows say" (
     }
   }
 }
+
+// Counts the warnings that quote both spellings.
+fn warnings_on(promises: [Promise], a: Str, b: Str) -> Int {
+  about(Lists([], promises)).count(text => text.contains("\"{a}\"") and text.contains("\"{b}\""))
+}
+
+// Each bit says whether the name has one of four words.
+type WordSet = u8 where 1 <= it <= 15
+
+fn name_words(set: WordSet) -> List<Text> {
+  words: List<(u8, Text)> = [(1, "Aunt"), (2, "Dan"), (4, "Dana"), (8, "Lee")]
+  words.filter(((bit, _)) => (set & bit) != 0).map(((_, word)) => copy word)
+}
+
+test "a gift's senders get one warning just if one has every word of the other" (
+  first: WordSet,
+  second: WordSet,
+) {
+  a = name_words(first).join(" ")
+  b = name_words(second).reversed().join(" ").upper_ascii()
+  shared = [promise_of("book", [a, "Bob", b]), promise_of("toy", [b, a])]
+  expect warnings_on(shared, a, b) == Int((first & second) == first or (first & second) == second)
+  expect warnings_on([promise_of("", [a]), promise_of("", [b])], a, b) == 0
+}
+
+test "senders whose names are only alike get no warning" {
+  expect about(Lists([], [promise_of("", ["Ann Lee", "Bob Lee", "Dan", "Jan"])])).is_empty()
+}
