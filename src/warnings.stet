@@ -33,6 +33,18 @@ fn looks_like(word: Str, other: Str) -> Bool {
     or has_words_of(b, a)
 }
 
+// Returns the positions of each two items that are alike, with the earlier one first.
+fn alike_pairs<T>(items: [T], are_alike: fn(T, T) -> Bool) -> List<(Int, Int)> {
+  var pairs = List<(Int, Int)>()
+  for later in 0..items.size {
+    for earlier in 0..later {
+      if are_alike(items[earlier], items[later]) { pairs.push((earlier, later)) }
+    }
+  }
+
+  pairs
+}
+
 // Finds the parcels' words that are nearly what some promise has, even if another has it exactly.
 fn near_misses(written: [Text], promised: Set<Text>) -> List<Text> {
   others = promised.keys()
@@ -64,6 +76,15 @@ fn joint_name_warning(name: Str, guests: [Text]) -> Text? {
   "\"{name}\" counts as one guest, and \"{partner}\" as another. Put semicolons between names"
 }
 
+// "Rosa" may be "Aunt Rosa", who would then be thanked twice.
+fn sender_warnings(promise: Promise) -> List<Text> {
+  names = promise.senders
+  words = names.map(name => words_in(name))
+  alike_pairs(words, (a, b) => has_words_of(a, b) or has_words_of(b, a)).map(((a, b)) => {
+    "\"{names[a]}\" and \"{names[b]}\" share in a gift. If that's one guest, use one name"
+  })
+}
+
 // If this was the promised gift after all, the promise is free to explain someone else's parcel.
 fn card_warning(lists: Lists, parcel: Parcel) -> Text? {
   guest = try parcel.card.first_where(name => lists.guests.has(name))
@@ -90,6 +111,7 @@ pub fn about(lists: Lists) -> List<Text> {
   guests = lists.guests.keys()
   var found = spelling_warnings(lists)
     + guests.filter_map(name => joint_name_warning(name, guests))
+    + Set.of(lists.promises.flat_map(promise => sender_warnings(promise))).keys()
     + lists.parcels.filter_map(parcel => card_warning(lists, parcel))
   for at, promise in lists.promises {
     if group_warning(promise, lists.promises[..at]) is some(warning) { found.push_unique(warning) }

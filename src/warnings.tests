@@ -120,7 +120,7 @@ test "a gift's senders get one warning just if one has every word of the other" 
 ) {
   a = name_words(first).join(" ")
   b = name_words(second).reversed().join(" ").upper_ascii()
-  shared = [promise_of("book", [a, "Bob", b]), promise_of("toy", [b, a])]
+  shared = [promise_of("book", [a, "Bob", b].sorted()), promise_of("toy", [a, b].sorted())]
   expect warnings_on(shared, a, b) == Int((first & second) == first or (first & second) == second)
   expect warnings_on([promise_of("", [a]), promise_of("", [b])], a, b) == 0
 }
