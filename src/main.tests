@@ -488,3 +488,18 @@ test "two senders of a gift who may be one guest get a warning" with scenarios {
     }
   })
 }
+
+test "two groups that may be one get a warning" with scenarios {
+  parcels = "gift,arrived,category\nstroller,2026-12-20,gear\nhat,2026-12-20,clothes\n"
+  promises = "from,category,group\nAnn,gear,stroller\nBob,,stroller\nCy,,stroler\nDi,,stroler\n"
+  warning = `"stroller" and "stroler" are two groups. If that's one gift, use one name`
+  with_lists("", "", () => {
+    expect run_on_the_7th(parcels, promises) == CommandResult {
+      stdout: settled_report([
+        "Ann and Bob: stroller (row 2), deduced",
+        "Cy and Di: hat (row 3), deduced",
+      ]),
+      stderr: "who-sent: warning: {warning}\n",
+    }
+  })
+}
