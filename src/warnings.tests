@@ -128,3 +128,26 @@ test "a gift's senders get one warning just if one has every word of the other" 
 test "senders whose names are only alike get no warning" {
   expect about(Lists([], [promise_of("", ["Ann Lee", "Bob Lee", "Dan", "Jan"])])).is_empty()
 }
+
+fn warnings_on_groups(a: Text, b: Text) -> Int {
+  promises = [
+    Promise { senders: ["Ann", "Bob"], group: a },
+    Promise { senders: ["Cy", "Di"], group: b },
+  ]
+  expect warnings_on(promises.reversed(), a, b) == warnings_on(promises, a, b)
+  warnings_on(promises, a, b)
+}
+
+test "two groups get one warning just if they differ by one letter" (position: u8) {
+  name = "stroller 2"
+  at = Int(position) % (name.size + 1)
+  letters: List<Text> = ["", "l", "X", "é", "o\u{308}", "ж"]
+  pieces = letters + ["1", "2", "٣", "-", "🎁", "qq"]
+  for one in pieces {
+    for other in pieces.filter(piece => piece != one) {
+      a = "{name[..at]}{one}{name[at..]}"
+      b = "{name[..at]}{other}{name[at..]}".upper_ascii()
+      expect warnings_on_groups(a, b) == Int(letters.has(one) and letters.has(other))
+    }
+  }
+}
