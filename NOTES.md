@@ -8,7 +8,6 @@
 - **Is it enough to weigh part of a long answer?** A guest with several gifts may say yes to several parcels. If they could give some number of yeses in more than 5,000 ways, as with three among 33 parcels, we only weigh the yeses before that. The stated gain still holds, but such a guest may be passed over for one who settles less. Weighing every answer could take years.
 - **Which answers "fit the lists"?** Those that agree with some way of explaining the most gifts, even one in which a guest's promise goes to some other parcel than the one with their card. Any other answer may settle less than the report says.
 - **When does a mailing week start?** On the date that's written, and it lasts seven days. A parcel that arrived on that first day may be paired with it.
-- **Should look-alike groups get a warning?** They get none, so "stroller" and "stroler" are two gifts, with no warning unless one has a single member.
 - **Should there be a way to write "she sent it alone"?** There's none, since one name on a card may stand for a group. If Ann is in a group too, her parcel can stay uncertain until another member is put under `not from`.
 
 ## Rules that must always hold
@@ -36,3 +35,4 @@
 - A list may be separated by commas, semicolons, tabs or bars, as its header shows. It has to be UTF-8.
 - The thanks give the names on the card first, and then the others in sorted order.
 - In a warning, a name's words end at spaces, punctuation and symbols. So "Rosa" is in "Rosa?", and "Mary" in "Mary-Jo".
+- Two groups get no warning if their names differ in a space, a digit or punctuation, as "car seat" and "carseat" or "pool A" and "pool 1" do.

@@ -5,13 +5,20 @@ import ./gifts { Lists, Parcel, Promise }
 import ./groups
 import ./sheet
 
-// Returns true if at most one letter was added, dropped or changed.
+// Returns true if at most one character was added, dropped or changed.
 fn is_one_edit_apart(a: [Char], b: [Char]) -> Bool {
   if a.size > b.size { return is_one_edit_apart(b, a) }
   var at = 0
   while at < a.size and a[at] == b[at] { at += 1 }
   if at == a.size { return b.size - a.size <= 1 }
   a[at..] == b[at + 1..] or a[at + 1..] == b[at + 1..]
+}
+
+// "group 1" and "group 2" aren't, since a digit isn't a letter.
+fn is_one_letter_apart(a: [Char], b: [Char]) -> Bool {
+  is_one_edit_apart(a, b)
+    and a.filter(char => not unicode.is_letter(char))
+      == b.filter(char => not unicode.is_letter(char))
 }
 
 fn words_in(text: Str) -> List<Text> {
@@ -107,11 +114,20 @@ fn group_warning(promise: Promise, earlier: [Promise]) -> Text? {
   "\"{promise.senders.join("; ")}\" is on two rows. If that's one gift, give both the same group"
 }
 
+fn split_group_warnings(promises: [Promise]) -> List<Text> {
+  names = promises.filter_map(promise => promise.group)
+  keys = names.map(name => sheet.key(name).char_list())
+  alike_pairs(keys, (a, b) => is_one_letter_apart(a, b)).map(((a, b)) => {
+    "\"{names[a]}\" and \"{names[b]}\" are two groups. If that's one gift, use one name"
+  })
+}
+
 pub fn about(lists: Lists) -> List<Text> {
   guests = lists.guests.keys()
   var found = spelling_warnings(lists)
     + guests.filter_map(name => joint_name_warning(name, guests))
     + Set.of(lists.promises.flat_map(promise => sender_warnings(promise))).keys()
+    + split_group_warnings(lists.promises)
     + lists.parcels.filter_map(parcel => card_warning(lists, parcel))
   for at, promise in lists.promises {
     if group_warning(promise, lists.promises[..at]) is some(warning) { found.push_unique(warning) }
