@@ -1,14 +1,7 @@
 # Notes
 
 ## Open questions about the spec
-- **What is a "pairing" when a guest promised two things?** We take it as a parcel and the people who sent it. If Ann promised two books and two came, both are certainly hers, though nobody knows which is which.
-- **What counts as "explained"?** A parcel that's paired with a promise. A promise pays for one parcel, so a gift that came in two boxes is listed as one parcel.
-- **Does a card need deducing?** No. The names on a card are taken as given, and the rule on certainty is about every other name.
-- **Which question is "most useful"?** The one whose least helpful answer adds the most gifts to the thank-you list. A tie goes to the one that leaves the fewest pairings open, and then to the guest who's listed first.
-- **Is it enough to weigh part of a long answer?** A guest with several gifts may say yes to several parcels. If they could give some number of yeses in more than 5,000 ways, as with three among 33 parcels, we only weigh the yeses before that. The stated gain still holds, but such a guest may be passed over for one who settles less. Weighing every answer could take years.
-- **Which answers "fit the lists"?** Those that agree with some way of explaining the most gifts, even one in which a guest's promise goes to some other parcel than the one with their card. Any other answer may settle less than the report says.
-- **When does a mailing week start?** On the date that's written, and it lasts seven days. A parcel that arrived on that first day may be paired with it.
-- **Should there be a way to write "she sent it alone"?** There's none, since one name on a card may stand for a group. If Ann is in a group too, her parcel can stay uncertain until another member is put under `not from`.
+None.
 
 ## Rules that must always hold
 1. Nobody is named as a certain sender on a guess: ruling out that pairing has to leave fewer gifts explained.
@@ -21,6 +14,14 @@
 8. No report is printed from a list with a parcel that arrived after today.
 
 ## Other rules
+- A pairing is a parcel and the people who sent it. If Ann promised two books and two came, both are certainly hers, though nobody knows which is which.
+- A parcel is explained if it's paired with a promise. A promise pays for one parcel, so a gift that came in two boxes is listed as one parcel.
+- The names on a card are taken as given, and the rule on certainty is about every other name.
+- The most useful question is the one whose least helpful answer adds the most gifts to the thank-you list. A tie goes to the one that leaves the fewest pairings open, and then to the guest who's listed first.
+- If a guest could give some number of yeses in more than 5,000 ways, as with three among 33 parcels, only the yeses before that are weighed. The stated gain still holds, but such a guest may be passed over for one who settles less.
+- An answer fits the lists if it agrees with some way of explaining the most gifts, even one in which a guest's promise goes to some other parcel than the one with their card. Any other answer may settle less than the report says.
+- A mailing week starts on the date that's written, and a parcel that arrived on that first day may be paired with it.
+- The wait is 14 days unless `--wait` is given. A gift may still be in the mail on the 14th day after its last mailing day, and may be lost from the 15th.
 - A card fits a promise if it has one of the promise's senders on it, and no other guest who made a promise. Anyone else on the card is thanked too.
 - A card that names all the senders of each promise that it fits takes one of them ahead of a parcel with no card. A card that may be from just one member of a group doesn't.
 - A parcel only joins the thank-you list once all of its senders are known, so one with Ann's card waits while it might be her group's gift.
@@ -29,7 +30,7 @@
 - When several promises compete for too few parcels, they're listed together, and may be lost if any of them is overdue.
 - With no parcel in doubt, the question is about the first gift that may be lost, and failing that about the first parcel that nothing explains.
 - An unknown column is refused, since a misspelled one would lose its clues.
-- A row may leave off its last cells, but one with more cells than the header is refused, even if they're blank. A stray comma in a shorter row goes unnoticed.
+- A row may leave off its last cells, but one with more cells than the header is refused, even if they're blank.
 - Punctuation is what Unicode calls so. That takes in *, # and ‼, even when it's drawn as an emoji, but not symbols such as +, ~ and <.
 - A row in which every cell counts as blank is skipped, as an empty row is.
 - A list may be separated by commas, semicolons, tabs or bars, as its header shows. It has to be UTF-8.

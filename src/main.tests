@@ -503,3 +503,12 @@ test "two groups that may be one get a warning" with scenarios {
     }
   })
 }
+
+test "another member under not from says that a guest sent it alone" with scenarios {
+  promises = "from\nAnn\nAnn; Bob; Cy"
+  parcels = "gift,arrived,from,not from\nbib,2027-01-02,Ann,"
+  with_lists("", "", () => {
+    expect run_on_the_7th(parcels, promises).stdout.starts_with("Thank-you list\n  Nobody yet.\n")
+    expect run_on_the_7th("{parcels}Bob", promises).stdout.contains("\n  Ann: bib (row 2)\n")
+  })
+}
