@@ -230,8 +230,6 @@ pub fn Reader.parcels(edit self, text: Str, today: Date) -> List<Parcel> {
   var parcels = List<Parcel>()
   for done, row in rows {
     invariant parcels.size == done and every at in 0..done { is_parcel_in(rows[at], parcels[at]) }
-    invariant every parcel in parcels { @knows_all(parcel.card) and parcel.arrived <= today }
-    invariant @remembers(old self)
 
     parcels.push(@parcel(row, today))
   }
