@@ -1,17 +1,20 @@
 # Notes
 
 ## Open questions about the spec
-None.
+- Should a row with names under `thanked`, and nothing else, be refused? It's skipped, since the report has to be the same as with that column empty. So those names count for no parcel.
 
 ## Rules that must always hold
 1. Nobody is named as a certain sender on a guess: ruling out that pairing has to leave fewer gifts explained.
 2. No parcel is paired with a promise mailed after it arrived, not even as a possibility.
 3. Everyone who shared in a group gift appears exactly once in its thanks, whichever apostrophe each list uses.
 4. If elimination can name the senders, they're named, and a pairing that's still possible is never hidden.
-5. Every parcel is in the report exactly once, and a promised gift that may not have come is never left out.
-6. The question asked is the most useful one, by the answers that are weighed. Its answer settles at least as much as the report says, and the guest isn't asked about those parcels again.
+5. Without `--by-guest`, every parcel is in the report exactly once. With it or without, a promised gift that may not have come is never left out.
+6. Without `--by-guest`, the question asked is the most useful one, by the answers that are weighed. Its answer settles at least as much as the report says, and the guest isn't asked about those parcels again.
 7. A cell that counts as blank gives the same report as an empty one.
 8. No report is printed from a list with a parcel that arrived after today.
+9. With `--by-guest`, each thanks that's owed is listed under its person exactly once, and no other is listed as owed.
+10. Names under `thanked` are never evidence. Without `--by-guest`, the report is the same as with that column empty.
+11. If a round's answers all agree with one best explanation, then once they're written in, no parcel has a choice of senders.
 
 ## Other rules
 - A pairing is a parcel and the people who sent it. If Ann promised two books and two came, both are certainly hers, though nobody knows which is which.
@@ -37,3 +40,9 @@ None.
 - The thanks give the names on the card first, and then the others in sorted order.
 - In a warning, a name's words end at spaces, punctuation and symbols. So "Rosa" is in "Rosa?", and "Mary" in "Mary-Jo".
 - Two groups get no warning if their names differ in a space, a digit or punctuation, as "car seat" and "carseat" or "pool A" and "pool 1" do.
+- A name under `thanked` is printed as the other columns spell it, even on a later row. It gets no warning, and may be under `not from` too.
+- With `--by-guest`, names are sorted by Unicode's numbers for their characters, capitals and the kind of apostrophe aside. So "Émile" comes after "Zoe".
+- "With" gives a parcel's other senders in the order of its thanks.
+- A guest may still wait on the 14th day after a parcel that they're owed for arrived, and is thanked from the 15th. A parcel that they've been thanked for doesn't count.
+- A promise under "May be lost" makes nobody wait, even if it's only there because it's listed together with an overdue one.
+- A round starts with every guest who's in one of a parcel's choices and not in another. From the last in sorted order to the first, each is dropped if those who remain still tell every two choices of each parcel apart. "Someone else" has nobody in it.
