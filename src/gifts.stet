@@ -17,6 +17,8 @@ pub data Parcel {
   postmark: Date? = none,
   card: List<Text> = [],  // Known senders, from a card or from a guest's answer.
   not_from: List<Text> = [],
+  // This isn't a clue, since they may have been thanked in error.
+  already_thanked: List<Text> = [],
 }
 
 // One gift that's expected. A group gift has several senders, in sorted order.
@@ -158,6 +160,15 @@ pub proof fn a_blank_rules_nothing_out(
   require vague_promise.mailed is none or vague_promise.mailed == promise.mailed
 
   claim if lists.fits(parcel, promise) { lists.fits(vague_parcel, vague_promise) }
+}
+
+pub proof fn thanks_are_no_evidence(
+  lists: Lists,
+  parcel: Parcel,
+  promise: Promise,
+  already_thanked: List<Text>,
+) {
+  claim lists.fits(Parcel { ..parcel, already_thanked }, promise) == lists.fits(parcel, promise)
 }
 
 pub spec fn Lists.could_pair(self, parcel: Parcel, index: Int) -> Bool {

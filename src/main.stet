@@ -21,7 +21,8 @@ claim before report.write(lists, patience) {
 // Works out who sent the baby shower gifts that came without a note. Both lists are CSV files, with
 // the columns' names in the first row. Dates look like 2027-01-04, and semicolons go between names.
 data Options {
-  // what came: gift, arrived, and any of category, shop, postmark, from, not from, notes
+  // what came: gift, arrived, and any of category, shop, postmark, from, not from, thanked, notes.
+  // "thanked" has the names of those who've been thanked for the parcel
   parcels: cli.File,
   promises: cli.File,  // what guests said: from, and any of category, shop, mailed, group, notes
   today: Date?,        // judge what's overdue as of this day

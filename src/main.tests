@@ -512,3 +512,53 @@ test "another member under not from says that a guest sent it alone" with scenar
     expect run_on_the_7th("{parcels}Bob", promises).stdout.contains("\n  Ann: bib (row 2)\n")
   })
 }
+
+test "a name under thanked settles nothing" with scenarios {
+  parcels = "gift,arrived,thanked\nrattle,2027-01-02,Ann\nfox,2027-01-03,FALSE\n"
+  stdout = """
+    Thank-you list
+      Nobody yet.
+
+    Sender not certain
+      rattle (row 2): Ann; or Bob
+      fox (row 3): Ann; or Bob
+
+    Ask next
+      Ann: Which of these did you send, alone or with others?
+        rattle (row 2)
+        fox (row 3)
+      Any answer that fits the lists adds at least 2 gifts to the thank-you list.
+      For a yes, put all of that parcel's senders in its "from" column.
+      For none of them, put Ann in the "not from" column of each.
+
+    """
+  with_lists("", "", () => {
+    expect run_on_the_7th(parcels, "from\nAnn\nBob\n") == CommandResult { stdout }
+  })
+}
+
+test "a yes under thanked is a mistake" with scenarios {
+  parcels = "gift,arrived,from,thanked\nrattle,2027-01-02,Ann,Yes!\n"
+  message = `"thanked" needs the names of those who've been thanked, not "Yes!"`
+  with_lists("", "", () => {
+    expect run_on_the_7th(parcels, "from\nAnn\n")
+      == CommandResult { exit_code: 1, stderr: "who-sent: parcels.csv, row 2: {message}\n" }
+  })
+}
+
+test "a name under thanked neither respells a later card nor makes a row count" with scenarios {
+  parcels = "gift,arrived,from,thanked\nbib,2027-01-02,Ann,TIM\n,,,Ann\nhat,2027-01-02,Tim,\n"
+  with_lists("", "", () => {
+    expect run_on_the_7th(parcels, "from\n")
+      == CommandResult { stdout: settled_report(["Ann: bib (row 2)", "Tim: hat (row 4)"]) }
+  })
+}
+
+test "the report is the same as with nothing under thanked" (start: u64) with scenarios {
+  for_some_seeds(start, seed => {
+    shower = model.partly_thanked(model.any_shower(seed), seed)
+    plain = run_on_files(written.files(shower, seed, leaves_thanked_empty: true))
+    expect plain.exit_code == 0
+    expect run_on_files(written.files(shower, seed)) == plain
+  })
+}

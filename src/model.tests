@@ -96,6 +96,13 @@ pub fn any_shower(seed: u64) -> Lists {
   if seed % 2 == 0 { small_shower(seed) } else { true_story(seed).lists }
 }
 
+// Anyone may have been thanked for any parcel, rightly or not.
+pub fn partly_thanked(shower: Lists, seed: u64) -> Lists {
+  var rng = random.new(seed +% 1), parcels = copy shower.parcels
+  for edit parcel in parcels { parcel.already_thanked = some_of(edit rng, everyone, 4) }
+  Lists(parcels, shower.promises)
+}
+
 fn clashes(parcel: Parcel, promise: Promise, promises: [Promise]) -> Bool {
   if promise.mailed is some(days) {
     if days.first > parcel.arrived { return true }

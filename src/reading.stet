@@ -6,7 +6,7 @@ import ./sheet { Columns, Row }
 
 const parcel_columns = Columns {
   required: ["gift", "arrived"],
-  optional: ["category", "shop", "postmark", "from", "not from", "notes"],
+  optional: ["category", "shop", "postmark", "from", "not from", "thanked", "notes"],
 }
 
 const promise_columns = Columns {
@@ -149,6 +149,10 @@ fn Reader.parcel(edit self, row: Row, today: Date) -> Parcel {
   claim if succeeds { is_parcel_in(row, result) and result.arrived <= today }
   claim if succeeds { @knows_all(result.card) }
 
+  if row.items("thanked").first_where(item => sheet.says_yes(item)) is some(yes) {
+    fail row.mistake("\"thanked\" needs the names of those who've been thanked, not \"{yes}\"")
+  }
+
   gift = row.text("gift")
   if gift.is_empty() { fail row.mistake("\"gift\" has to say what came") }
 
@@ -215,6 +219,11 @@ fn Reader.promise(edit self, row: Row) -> Promise {
   }
 }
 
+spec fn has_thanked_in(row: Row, parcel: Parcel) -> Bool {
+  opaque
+  if row.items("thanked") returns names { are_same_words(parcel.already_thanked, names) }
+}
+
 pub fn Reader.parcels(edit self, text: Str, today: Date) -> List<Parcel> {
   // Each row is a parcel, with just its dates, names and clues.
   claim if succeeds {
@@ -226,12 +235,27 @@ pub fn Reader.parcels(edit self, text: Str, today: Date) -> List<Parcel> {
     every parcel in result { @knows_all(parcel.card) and parcel.arrived <= today }
   }
 
+  claim if succeeds {
+    every at, row in sheet.read(text, parcel_columns) { has_thanked_in(row, result[at]) }
+  }
+
+  claim if succeeds {
+    every parcel in result { @knows_all(parcel.already_thanked) }
+  }
+
   rows = sheet.read(text, parcel_columns)
   var parcels = List<Parcel>()
   for done, row in rows {
     invariant parcels.size == done and every at in 0..done { is_parcel_in(rows[at], parcels[at]) }
 
     parcels.push(@parcel(row, today))
+  }
+
+  // These are read last, so that they can't decide how a name on a later card is spelled.
+  for done, row in rows {
+    invariant every at in 0..done { has_thanked_in(rows[at], parcels[at]) }
+
+    parcels[done].already_thanked = @words(:name, row, "thanked")
   }
 
   parcels

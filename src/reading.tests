@@ -11,7 +11,7 @@ fn promises_in(text: Str) -> List<Promise> {
 
 fn parcel_complaint(row: Str) -> Text {
   var reader = Reader()
-  _ = reader.parcels("gift,arrived,postmark,from,not from\n{row}", today) catch e {
+  _ = reader.parcels("gift,arrived,postmark,from,not from,thanked\n{row}", today) catch e {
     return e.message
   }
 
@@ -107,6 +107,13 @@ test "a yes is never a group's name, however it's written" (seed: u64) {
   }
 }
 
+test "a yes is never a name under thanked, however it's written" (seed: u64) {
+  yes = written.punctuated(each("yes", "true"), seed)
+  for row in ["bib,2027-01-09,,,,{yes}", "bib,2027-01-09,,,,Ann; {yes}", ",,,,,{yes}"] {
+    expect parcel_complaint(row).starts_with(`"thanked" needs the names`)
+  }
+}
+
 test "yes and no are ordinary words in a longer name, and in any other column" {
   word: Text = each("yes", "true", "no", "false")
   expect promises_in("from,group,category,shop\n{word},{word} way,{word},{word}")
@@ -116,7 +123,7 @@ test "yes and no are ordinary words in a longer name, and in any other column" {
 fn as_meant(words: [Text]) -> List<Text> { words.map(word => meant(word)).sorted() }
 
 test "a drawn shower reads back, however it's spelled and spread over rows" (seed: u64) {
-  shower = model.small_shower(seed)
+  shower = model.partly_thanked(model.small_shower(seed), seed)
   files = written.files(shower, seed)
   var reader = Reader()
   promises = reader.promises(files.promises)
@@ -136,12 +143,14 @@ test "a drawn shower reads back, however it's spelled and spread over rows" (see
     shop: parcel.shop.map(word => meant(word)),
     card: parcel.card.map(word => meant(word)),
     not_from: parcel.not_from.map(word => meant(word)),
+    already_thanked: parcel.already_thanked.map(word => meant(word)),
   })
 
   // The rest of the program compares words exactly, so each has to have one spelling.
   words = Set.of(
     promises.flat_map(each => each.senders + [each.category else "", each.shop else ""])
       + parcels.flat_map(each => each.card + each.not_from + each.categories + [each.shop else ""])
+      + parcels.flat_map(each => copy each.already_thanked)
   )
   expect Set.of(words.map(word => meant(word))).size == words.size
 }

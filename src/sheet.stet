@@ -53,8 +53,8 @@ pub fn says_yes(text: Str) -> Bool { bare_key(text) is "yes" | "true" }
 fn says_something(column: Str, text: Str) -> Bool {
   word = bare_key(text)
 
-  // Some hosts read this heading as "is it a group gift?".
-  if column == "group" and word is "no" | "false" { return false }
+  // Some people read these headings as "is it a group gift?" and "have we thanked them?".
+  if column is "group" | "thanked" and word is "no" | "false" { return false }
   not words_for_blank.has(word)
 }
 
@@ -70,6 +70,9 @@ fn is_blank_row(cells: [Text], header: [Text]) -> Bool {
     column = header.get(at) else ""
     is_blank = if column is "gift" | "" {
       tidy(cell).is_empty()
+    } else if column == "thanked" {
+      // Names here can't make a row count, since the report has to be the same without them.
+      not items_in(column, cell).any(item => says_yes(item))
     } else {
       items_in(column, cell).is_empty()
     }

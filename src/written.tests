@@ -73,7 +73,7 @@ pub fn punctuated(word: Str, seed: u64) -> Text {
 
 fn Writer.blank(edit self, column: Str = "") -> Text {
   var word = if @rng.below(2) == 0 { @pick(words_for_nothing) } else { "" }
-  if column == "group" and @rng.below(2) == 0 { word = @pick(["no", "false"]) }
+  if column is "group" | "thanked" and @rng.below(2) == 0 { word = @pick(["no", "false"]) }
   cell = @punctuate(word)
 
   // It's drawn either way, so that the rest of the file comes out the same.
@@ -86,11 +86,11 @@ fn Writer.word(edit self, word: Text?) -> Text {
 }
 
 // Now and then the first word is written again, perhaps in another spelling, or an item is blank.
-fn Writer.words(edit self, words: [Text]) -> Text {
-  if words.is_empty() { return @blank() }
+fn Writer.words(edit self, words: [Text], column: Str = "") -> Text {
+  if words.is_empty() { return @blank(column) }
   var items = words.map(word => @word(word))
   if @rng.below(4) == 0 { items.push(@word(words[0])) }
-  if @rng.below(4) == 0 { items.insert(@rng.below(items.size + 1), @blank()) }
+  if @rng.below(4) == 0 { items.insert(@rng.below(items.size + 1), @blank(column)) }
   items.join(@pick([";", "; ", "\n"]))
 }
 
@@ -110,7 +110,8 @@ fn Writer.mailing(edit self, mailed: Mailing?) -> List<Text> {
   weeks
 }
 
-fn Writer.parcel_row(edit self, parcel: Parcel) -> List<Text> {
+fn Writer.parcel_row(edit self, parcel: Parcel, leaves_thanked_empty: Bool) -> List<Text> {
+  thanked = @words(parcel.already_thanked, "thanked")
   [
     parcel.gift,
     @day(parcel.arrived),
@@ -119,6 +120,7 @@ fn Writer.parcel_row(edit self, parcel: Parcel) -> List<Text> {
     @day(parcel.postmark),
     @words(parcel.card),
     @words(parcel.not_from),
+    if leaves_thanked_empty { "" } else { thanked },
   ]
 }
 
@@ -188,14 +190,19 @@ fn Writer.sheet(edit self, header: [Text], rows: [List<Text>]) -> Text {
   text
 }
 
-pub fn files(shower: Lists, seed: u64, leaves_blanks_empty: Bool = false) -> Files {
+pub fn files(
+  shower: Lists,
+  seed: u64,
+  leaves_blanks_empty: Bool = false,
+  leaves_thanked_empty: Bool = false,
+) -> Files {
   // The shower may have been drawn from the same seed.
   var writer = Writer { rng: random.new(~seed), leaves_blanks_empty }
-  parcel_rows = shower.parcels.map(parcel => writer.parcel_row(parcel))
+  parcel_rows = shower.parcels.map(parcel => writer.parcel_row(parcel, leaves_thanked_empty))
   promise_rows = writer.promise_rows(shower.promises)
   Files {
     parcels: writer.sheet(
-      ["gift", "arrived", "category", "shop", "postmark", "from", "not from"],
+      ["gift", "arrived", "category", "shop", "postmark", "from", "not from", "thanked"],
       parcel_rows,
     ),
     promises: writer.sheet(["from", "group", "category", "shop", "mailed"], promise_rows),
