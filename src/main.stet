@@ -14,7 +14,7 @@ import ./sheet { Mistake }
 import ./warnings
 
 // No report is written from a list with a parcel that arrived after today.
-claim before report.write(lists, patience) {
+claim before report.write(lists, patience, _) {
   every parcel in lists.parcels { parcel.arrived <= patience.today }
 }
 
@@ -27,6 +27,7 @@ data Options {
   promises: cli.File,  // what guests said: from, and any of category, shop, mailed, group, notes
   today: Date?,        // judge what's overdue as of this day
   wait: Size = 14,     // how many days a gift may be in the mail before it may be lost
+  by_guest: Bool,      // list the thanks that each guest is still owed
 }
 
 Options is cli.Cli {
@@ -61,7 +62,7 @@ fn run(options: Options) {
   lists = Lists(parcels, promises)
 
   patience = Patience { today, days_in_the_mail: options.wait }
-  output = report.write(lists, patience)
+  output = report.write(lists, patience, options.by_guest)
   io.write_stdout(output) catch e {
     fail Failure { exit_code: 3, message: "the report is incomplete: {e.text()}" }
   }

@@ -562,3 +562,38 @@ test "the report is the same as with nothing under thanked" (start: u64) with sc
     expect run_on_files(written.files(shower, seed)) == plain
   })
 }
+
+fn expect_by_guest(parcels: Str, promises: Str, stdout: Str, wait: Int = 14) {
+  with_lists(parcels, promises, () => {
+    expect run_command("parcels.csv promises.csv --today 2027-01-07 --by-guest --wait {wait}")
+      == CommandResult { stdout }
+  })
+}
+
+test "--by-guest lists what each person is still owed thanks for" with scenarios {
+  parcels = """
+    gift,arrived,category,from,thanked
+    stroller,2027-01-02,gear,Cy,BOB
+    quilt,2027-01-03,bedding,Gran,Gran
+    Goodnight Moon,2027-01-04,book,,no
+    bib,2027-01-05,clothes,Ann; baby Tim,
+    """
+  promises = "from,category\nGran,bedding\nElena,book\nAnn; Bob; Cy,gear\nAnn,clothes\n"
+  stdout = """
+    Thank now
+      Ann
+        stroller (row 2), with Cy and Bob, deduced
+        bib (row 5), with baby Tim
+      baby Tim
+        bib (row 5), with Ann
+      Cy
+        stroller (row 2), with Ann and Bob
+      Elena
+        Goodnight Moon (row 4), deduced
+
+    Ask next
+      Nothing for now.
+
+    """
+  expect_by_guest(parcels, promises, stdout)
+}

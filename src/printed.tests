@@ -26,7 +26,7 @@ fn names_in(words: Str) -> List<Text> {
   words.replace(" and ", ", ").split_text(", ").map(name => meant(name)).sorted()
 }
 
-fn label(parcel: Parcel) -> Text { "{parcel.gift} (row {parcel.row})" }
+pub fn label(parcel: Parcel) -> Text { "{parcel.gift} (row {parcel.row})" }
 
 // Returns each line that says who sent the parcel, or who may have.
 pub fn Report.entries(self, parcel: Parcel) -> List<Entry> {

@@ -3,7 +3,9 @@ import ./deduction { Findings }
 import ./gifts { Lists, Mailing, Parcel, Promise }
 import ./missing { Patience, Shortfall }
 import ./outline { Outline, Thanks }
+import ./owed { ByGuest, Debt }
 import ./question { Question }
+import ./sheet
 
 // Writes "Ann", "Ann and Bob" or "Ann, Bob and Cy".
 fn in_words(names: [Text]) -> Text {
@@ -42,6 +44,31 @@ fn thank_you_lines(lists: Lists, thanked: [Thanks]) -> List<Text> {
     how = if thanks.is_deduced { ", deduced" } else { "" }
     "{in_words(thanks.names)}: {label(lists.parcels[thanks.at])}{how}"
   })
+}
+
+// Takes a name with each line, and puts the lines under their names.
+fn lines_by_person(entries: [(Text, Text)]) -> List<Text> {
+  by_name = entries.group_by(entry => copy entry.0)
+  var lines = List<Text>()
+  for name in sheet.sorted_names(by_name.keys()) {
+    lines.push(name)
+    for (_, line) in by_name[name] { lines.push("  {line}") }
+  }
+
+  lines
+}
+
+fn debt_lines(lists: Lists, debts: [Debt]) -> List<Text> {
+  lines_by_person(debts.map(debt => {
+    others = if debt.others.is_empty() { "" } else { ", with {in_words(debt.others)}" }
+    how = if debt.is_deduced { ", deduced" } else { "" }
+    (copy debt.name, "{label(lists.parcels[debt.at])}{others}{how}")
+  }))
+}
+
+fn guest_sections(lists: Lists, guests: ByGuest) -> List<Text?> {
+  now = debt_lines(lists, guests.thank_now)
+  [section("Thank now", if now.is_empty() { ["Nobody for now."] } else { now })]
 }
 
 fn possible_senders(lists: Lists, findings: Findings, at: Int) -> List<Text> {
@@ -120,10 +147,16 @@ fn next_question_lines(
   ["Nothing for now."]
 }
 
-pub fn write(lists: Lists, patience: Patience) -> Text {
-  Outline { findings, thanked, unsettled, lost, on_the_way } = Outline(lists, patience)
-  sections = [
-    section("Thank-you list", thank_you_lines(lists, thanked)),
+pub fn write(lists: Lists, patience: Patience, by_guest: Bool = false) -> Text {
+  outline = Outline(lists, patience)
+  Outline { findings, thanked, unsettled, lost, on_the_way } = outline
+  thanks: List<Text?> = if by_guest {
+    guest_sections(lists, ByGuest(lists, outline))
+  } else {
+    [section("Thank-you list", thank_you_lines(lists, thanked))]
+  }
+
+  sections = thanks + [
     section("Sender not certain", unsettled.map(at => unsettled_line(lists, findings, at))),
     section("May be lost", lost.flat_map(each => shortfall_lines(each, lists.promises))),
     section(

@@ -40,6 +40,9 @@ pub fn key(text: Str) -> Text {
   unicode.name_key(tidy(visible)).replace("’", "'").replace("‘", "'")
 }
 
+// Sorts them as if they had no capitals.
+pub fn sorted_names(names: [Text]) -> List<Text> { names.sorted_by(name => key(name)) }
+
 // A symbol, such as an emoji, isn't punctuation.
 fn is_punctuation(char: Char) -> Bool { unicode.category(char).label.starts_with("P") }
 
