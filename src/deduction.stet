@@ -244,3 +244,12 @@ pub fn thanks(parcel: Parcel, promises: [Promise], verdict: Verdict) -> List<Tex
     :open | :mystery => none
   }
 }
+
+// Returns each set of people who may have sent the parcel at `at`, perhaps more than once. An empty
+// one stands for someone who's in neither list.
+pub fn choices(lists: Lists, leeway: Leeway, at: Int) -> List<List<Text>> {
+  card = lists.parcels[at].card
+  var found = leeway.possible[at].map(index => each_once(card, lists.promises[index].senders))
+  if leeway.may_be_unexplained[at] { found.push(card) }
+  found
+}

@@ -26,8 +26,9 @@ data Options {
   parcels: cli.File,
   promises: cli.File,  // what guests said: from, and any of category, shop, mailed, group, notes
   today: Date?,        // judge what's overdue as of this day
-  wait: Size = 14,     // how many days a gift may be in the mail before it may be lost
-  by_guest: Bool,      // list the thanks that each guest is still owed
+  // how many days a gift may be in the mail before it may be lost, and a note may wait
+  wait: Size = 14,
+  by_guest: Bool,  // list the thanks that each guest is still owed
 }
 
 Options is cli.Cli {

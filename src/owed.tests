@@ -3,7 +3,7 @@ import ./missing { Patience }
 import ./model
 import ./printed { Report }
 import ./report
-import ./samples { january }
+import ./samples { january, parcel_of, promise_of }
 
 fn model_with(others: [Text]) -> Text {
   var words = ""
@@ -30,20 +30,53 @@ fn model_debts(lists: Lists, best: [List<Int?>], name: Text) -> List<(Parcel, Te
   debts
 }
 
-test "each thanks that's owed is under its person once, and no other is" (seed: u64) {
+fn model_expects_more(lists: Lists, best: [List<Int?>], name: Text, wait: Int) -> Bool {
+  for at in 0..lists.parcels.size {
+    choices = model.answers(lists, best, at)
+    if choices.size > 1 and choices.any(names => names.has(name)) { return true }
+  }
+
+  model.rival_promises(lists, best).any(rivals => {
+    promises = rivals.map(index => copy lists.promises[index])
+    promises.all(each => each.mailed is some(days) and 20 <= days.last.day + wait)
+      and promises.any(each => each.senders.has(name))
+  })
+}
+
+test "each thanks that's owed is under its person and the right heading once, and no other is" (
+  seed: u64,
+) {
   lists = model.partly_thanked(model.any_shower(seed), seed)
   best = model.best_explanations(lists)
-  patience = Patience { today: january(20), days_in_the_mail: Int(seed % 19) }
+  wait = 8 + Int(seed % 11)
+  patience = Patience { today: january(20), days_in_the_mail: wait }
 
-  var now = List<Text>()
+  var now = List<Text>(), later = List<Text>()
   for name in model.everyone.sorted() {
     debts = model_debts(lists, best, name)
     if debts.is_empty() { continue }
 
-    now += [name] + debts.map(((_, line)) => copy line)
+    lines = [name] + debts.map(((_, line)) => copy line)
+    can_wait = debts.all(((parcel, _)) => 20 <= parcel.arrived.day + wait)
+    if can_wait and model_expects_more(lists, best, name, wait) {
+      later += lines
+    } else {
+      now += lines
+    }
   }
 
   if now.is_empty() { now.push("Nobody for now.") }
   sections = Report(report.write(lists, patience, by_guest: true))
   expect sections.under("Thank now") == now
+  expect sections.under("Wait to thank") == later
+}
+
+test "someone who's only on the card of an uncertain parcel waits too" {
+  parcels = [parcel_of("bib", ["Tim"]), Parcel { ..parcel_of("toy", ["Ann", "Tim"]), row: 3 }]
+  promises = [promise_of("toy", ["Ann"]), promise_of("toy", ["Ann", "Bob"])]
+  for (today, heading) in [(24, "Wait to thank"), (25, "Thank now")] {
+    patience = Patience { today: january(today), days_in_the_mail: 14 }
+    sections = Report(report.write(Lists(parcels, promises), patience, by_guest: true))
+    expect sections.under(heading) == ["Tim", "  gift (row 2)"]
+  }
 }

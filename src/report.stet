@@ -68,21 +68,16 @@ fn debt_lines(lists: Lists, debts: [Debt]) -> List<Text> {
 
 fn guest_sections(lists: Lists, guests: ByGuest) -> List<Text?> {
   now = debt_lines(lists, guests.thank_now)
-  [section("Thank now", if now.is_empty() { ["Nobody for now."] } else { now })]
+  [
+    section("Thank now", if now.is_empty() { ["Nobody for now."] } else { now }),
+    section("Wait to thank", debt_lines(lists, guests.thank_later)),
+  ]
 }
 
 fn possible_senders(lists: Lists, findings: Findings, at: Int) -> List<Text> {
-  card = lists.parcels[at].card
-  var choices = Set<Text>()
-  for index in findings.leeway.possible[at] {
-    choices.add(in_words(gifts.each_once(card, lists.promises[index].senders)))
-  }
-
-  if findings.leeway.may_be_unexplained[at] {
-    choices.add(if card.is_empty() { "someone else" } else { in_words(card) })
-  }
-
-  choices.keys()
+  choices = deduction.choices(lists, findings.leeway, at)
+  Set.of(choices.map(names => if names.is_empty() { "someone else" } else { in_words(names) }))
+    .keys()
 }
 
 fn unsettled_line(lists: Lists, findings: Findings, at: Int) -> Text {
@@ -151,7 +146,7 @@ pub fn write(lists: Lists, patience: Patience, by_guest: Bool = false) -> Text {
   outline = Outline(lists, patience)
   Outline { findings, thanked, unsettled, lost, on_the_way } = outline
   thanks: List<Text?> = if by_guest {
-    guest_sections(lists, ByGuest(lists, outline))
+    guest_sections(lists, ByGuest(lists, outline, patience))
   } else {
     [section("Thank-you list", thank_you_lines(lists, thanked))]
   }
