@@ -597,3 +597,34 @@ test "--by-guest lists what each person is still owed thanks for" with scenarios
     """
   expect_by_guest(parcels, promises, stdout)
 }
+
+test "thanks are to be checked once a later parcel undoes a deduction" with scenarios {
+  parcels = """
+    gift,arrived,category,from,thanked
+    rattle,2026-12-20,toy,,Flo
+    fox,2027-01-05,toy,Flo,
+    quilt,2027-01-05,bedding,Gran,Ann
+    """
+  promises = "from,category\nFlo,toy\nGran,bedding\n"
+  stdout = """
+    Thank now
+      Flo
+        fox (row 3)
+      Gran
+        quilt (row 4)
+
+    Check these thanks
+      Ann
+        quilt (row 4)
+      Flo
+        rattle (row 2)
+
+    Sender not certain
+      rattle (row 2): no promise is left that fits it
+
+    Ask next
+      Everyone: Who sent rattle (row 2)?
+
+    """
+  expect_by_guest(parcels, promises, stdout)
+}

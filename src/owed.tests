@@ -80,3 +80,22 @@ test "someone who's only on the card of an uncertain parcel waits too" {
     expect sections.under(heading) == ["Tim", "  gift (row 2)"]
   }
 }
+
+test "thanks are to be checked just if some best explanation lacks that sender" (seed: u64) {
+  lists = model.partly_thanked(model.any_shower(seed), seed)
+  best = model.best_explanations(lists)
+  var expected = List<Text>()
+  for name in model.everyone.sorted() {
+    for at, parcel in lists.parcels {
+      is_certain = model.answers(lists, best, at).all(names => names.has(name))
+      if parcel.already_thanked.has(name) and not is_certain {
+        expected.push_unique(name)
+        expected.push("  {printed.label(parcel)}")
+      }
+    }
+  }
+
+  patience = Patience { today: january(20), days_in_the_mail: 14 }
+  sections = Report(report.write(lists, patience, by_guest: true))
+  expect sections.under("Check these thanks") == expected
+}

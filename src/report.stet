@@ -68,9 +68,11 @@ fn debt_lines(lists: Lists, debts: [Debt]) -> List<Text> {
 
 fn guest_sections(lists: Lists, guests: ByGuest) -> List<Text?> {
   now = debt_lines(lists, guests.thank_now)
+  slips = guests.to_check.map(slip => (copy slip.name, label(lists.parcels[slip.at])))
   [
     section("Thank now", if now.is_empty() { ["Nobody for now."] } else { now }),
     section("Wait to thank", debt_lines(lists, guests.thank_later)),
+    section("Check these thanks", lines_by_person(slips)),
   ]
 }
 
