@@ -28,7 +28,8 @@ data Options {
   today: Date?,        // judge what's overdue as of this day
   // how many days a gift may be in the mail before it may be lost, and a note may wait
   wait: Size = 14,
-  by_guest: Bool,  // list the thanks that each guest is still owed
+  // list the thanks that each guest is still owed, and ask enough questions to settle every choice
+  by_guest: Bool,
 }
 
 Options is cli.Cli {

@@ -96,6 +96,24 @@ pub fn any_shower(seed: u64) -> Lists {
   if seed % 2 == 0 { small_shower(seed) } else { true_story(seed).lists }
 }
 
+// Its only clues are names, and its groups overlap, so that choices often differ by one guest.
+pub fn crowded_shower(seed: u64) -> Lists {
+  var rng = random.new(seed)
+  parcels = List.filled_by(1 + rng.below(4), at => {
+    card = some_of(edit rng, everyone, 6)
+    not_from = some_of(edit rng, guests, 8).filter(name => not card.has(name))
+    Parcel { row: at + 2, gift: "gift {at}", arrived: january(10), card, not_from }
+  })
+
+  promises = List.filled_by(1 + rng.below(5), _ => {
+    var senders = some_of(edit rng, guests[..4], 3)
+    senders.push_unique(guests[rng.below(3)])
+    Promise { senders: senders.sorted() }
+  })
+
+  Lists(parcels, promises)
+}
+
 // Anyone may have been thanked for any parcel, rightly or not.
 pub fn partly_thanked(shower: Lists, seed: u64) -> Lists {
   var rng = random.new(seed +% 1), parcels = copy shower.parcels

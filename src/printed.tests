@@ -94,3 +94,17 @@ pub fn Report.question(self, parcels: [Parcel]) -> Asked? {
     wants_each_no: lines.any(line => line.starts_with("For each no")),
   }
 }
+
+// Returns each guest who's asked in a round of questions, with the positions of their parcels.
+pub fn Report.round(self, parcels: [Parcel]) -> List<(Text, List<Int>)> {
+  var questions = List<(Text, List<Int>)>()
+  for line in @under("Ask next") {
+    if line.ends_with("alone or with others?") {
+      questions.push((meant(line.cut(':').0), []))
+    } else if parcels.find_where(parcel => line == "  {label(parcel)}") is some(at) {
+      questions[questions.size - 1].1.push(at)
+    }
+  }
+
+  questions
+}

@@ -175,7 +175,23 @@ fn Situation.answers_from(self, guest: Text, yeses: [Yes]) -> List<Answer> {
   answers
 }
 
-// Returns none if there's no parcel that the guest may or may not have sent.
+// Returns the parcels that the guest may or may not have sent.
+pub fn parcels_to_ask_about(lists: Lists, findings: Findings, guest: Text) -> List<Int> {
+  leeway = findings.leeway
+  is_theirs = lists.promises.map(promise => promise.senders.has(guest))
+  var parcels = List<Int>()
+  for at, parcel in lists.parcels {
+    if findings.verdicts[at] is not :open or parcel.card.has(guest) { continue }
+
+    their_count = leeway.possible[at].count(promise => is_theirs[promise])
+    is_sure = their_count == leeway.possible[at].size and not leeway.may_be_unexplained[at]
+    if their_count > 0 and not is_sure { parcels.push(at) }
+  }
+
+  parcels
+}
+
+// Returns none if there's nothing to ask the guest about.
 fn Situation.candidate(self, guest: Text) -> Candidate? {
   // No yes is overlooked.
   claim if result is some(candidate) {
@@ -184,21 +200,11 @@ fn Situation.candidate(self, guest: Text) -> Candidate? {
       and every at in candidate.parcels { @has_each_yes(candidate.yeses, guest, at) }
   }
 
-  leeway = @findings.leeway
-  is_theirs = @lists.promises.map(promise => promise.senders.has(guest))
-  var parcels = List<Int>(), yeses = List<Yes>()
-  for at, parcel in @lists.parcels {
-    if @findings.verdicts[at] is not :open or parcel.card.has(guest) { continue }
-
-    theirs = leeway.possible[at].filter(promise => is_theirs[promise])
-    is_sure = theirs.size == leeway.possible[at].size and not leeway.may_be_unexplained[at]
-    if theirs.is_empty() or is_sure { continue }
-
-    parcels.push(at)
-    yeses.append(@yeses_to(guest, at))
-  }
-
+  parcels = parcels_to_ask_about(@lists, @findings, guest)
   if parcels.is_empty() { return none }
+
+  var yeses = List<Yes>()
+  for at in parcels { yeses.append(@yeses_to(guest, at)) }
   Candidate { guest, parcels, yeses: proof_only(yeses), answers: @answers_from(guest, yeses) }
 }
 

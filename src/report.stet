@@ -5,6 +5,7 @@ import ./missing { Patience, Shortfall }
 import ./outline { Outline, Thanks }
 import ./owed { ByGuest, Debt }
 import ./question { Question }
+import ./round
 import ./sheet
 
 // Writes "Ann", "Ann and Bob" or "Ann, Bob and Cy".
@@ -98,21 +99,27 @@ fn shortfall_lines(shortfall: Shortfall, promises: [Promise]) -> List<Text> {
   lines
 }
 
+fn asking_lines(lists: Lists, guest: Text, parcels: [Int]) -> List<Text> {
+  opening = if parcels.size == 1 { "Did you send this" } else { "Which of these did you send" }
+  var lines: List<Text> = ["{guest}: {opening}, alone or with others?"]
+  for at in parcels { lines.push("  {label(lists.parcels[at])}") }
+  lines
+}
+
+const for_a_yes = "For a yes, put all of that parcel's senders in its \"from\" column."
+
 fn question_lines(lists: Lists, asked: Question) -> List<Text> {
   guest = asked.guest
-  is_single = asked.parcels.size == 1
-  opening = if is_single { "Did you send this" } else { "Which of these did you send" }
-  var lines: List<Text> = ["{guest}: {opening}, alone or with others?"]
-  for at in asked.parcels { lines.push("  {label(lists.parcels[at])}") }
+  var lines = asking_lines(lists, guest, asked.parcels)
 
   if asked.least_gain > 0 {
     gain = asked.least_gain.with_noun("gift", "gifts")
     lines.push("Any answer that fits the lists adds at least {gain} to the thank-you list.")
   }
 
-  lines.push("For a yes, put all of that parcel's senders in its \"from\" column.")
+  lines.push(for_a_yes)
   lines.push(
-    if is_single {
+    if asked.parcels.size == 1 {
       "For a no, put {guest} in its \"not from\" column."
     } else if question.needs_each_no(lists, guest) {
       "For each no, put {guest} in that parcel's \"not from\" column."
@@ -123,14 +130,32 @@ fn question_lines(lists: Lists, asked: Question) -> List<Text> {
   lines
 }
 
+fn round_lines(lists: Lists, findings: Findings, guests: [Text]) -> List<Text> {
+  var lines = guests.flat_map(guest => {
+    asking_lines(lists, guest, question.parcels_to_ask_about(lists, findings, guest))
+  })
+
+  lines.push(for_a_yes)
+  lines.push(
+    "For a no, put the guest in its \"not from\" column, unless they said yes to their only gift."
+  )
+  lines
+}
+
 // With no parcel open, it's time to chase a lost gift, and after that a parcel's unknown sender.
 fn next_question_lines(
   lists: Lists,
   findings: Findings,
   lost: [Shortfall],
   patience: Patience,
+  by_guest: Bool,
 ) -> List<Text> {
-  if question.most_useful(lists, findings) is some(asked) { return question_lines(lists, asked) }
+  if by_guest {
+    guests = round.guests_to_ask(lists, findings.leeway)
+    if not guests.is_empty() { return round_lines(lists, findings, guests) }
+  } else if question.most_useful(lists, findings) is some(asked) {
+    return question_lines(lists, asked)
+  }
 
   if lost.first() is some(shortfall) {
     index = shortfall.first_overdue(lists.promises, patience) else panic("a lost gift is overdue")
@@ -160,7 +185,7 @@ pub fn write(lists: Lists, patience: Patience, by_guest: Bool = false) -> Text {
       "Too soon to worry",
       on_the_way.flat_map(each => shortfall_lines(each, lists.promises)),
     ),
-    section("Ask next", next_question_lines(lists, findings, lost, patience)),
+    section("Ask next", next_question_lines(lists, findings, lost, patience, by_guest)),
   ]
   sections.filter_map(text => text).join("\n")
 }

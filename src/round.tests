@@ -1,0 +1,99 @@
+import ./deduction
+import ./gifts { Parcel }
+import ./missing { Patience }
+import ./model
+import ./printed { Report }
+import ./report
+import ./samples { january, parcel_of, promise_of }
+
+fn report_on(lists: Lists, by_guest: Bool = true) -> Report {
+  Report(report.write(lists, Patience { today: january(20), days_in_the_mail: 7 }, by_guest))
+}
+
+fn tells_all_apart(guests: [Text], choices: [List<Text>]) -> Bool {
+  choices.all(one => choices.all(other => {
+    one == other or guests.any(guest => one.has(guest) != other.has(guest))
+  }))
+}
+
+fn model_round(lists: Lists) -> List<(Text, List<Int>)> {
+  best = model.best_explanations(lists)
+  choices = List.filled_by(lists.parcels.size, at => model.answers(lists, best, at))
+  var questions = List<(Text, List<Int>)>()
+  for name in model.everyone.sorted() {
+    parcels = List.filled_by(choices.size, at => at).filter(at => {
+      0 < choices[at].count(names => names.has(name)) < choices[at].size
+    })
+
+    if not parcels.is_empty() { questions.push((name, parcels)) }
+  }
+
+  for at in reverse 0..questions.size {
+    rest = (questions[..at] + questions[at + 1..]).map(((name, _)) => copy name)
+    if choices.all(each => tells_all_apart(rest, each)) { questions.remove(at) }
+  }
+
+  questions
+}
+
+test "a round has the guests and parcels that a model gives" (seed: u64) {
+  for lists in [model.any_shower(seed), model.crowded_shower(seed)] {
+    expected = model_round(lists)
+    expect report_on(lists).round(lists.parcels) == expected
+    if expected.is_empty() {
+      expect report_on(lists).under("Ask next")
+        == report_on(lists, by_guest: false).under("Ask next")
+    }
+  }
+}
+
+// Follows the two lines at the end of a round, if `truth` is what happened.
+fn answered(lists: Lists, questions: [(Text, List<Int>)], truth: [Int?]) -> List<Parcel> {
+  var parcels = copy lists.parcels
+  for (guest, asked) in questions {
+    var noes = List<Int>()
+    for at in asked {
+      if truth[at] is some(index) and lists.promises[index].senders.has(guest) {
+        for name in lists.promises[index].senders { parcels[at].card.push_unique(name) }
+      } else {
+        noes.push(at)
+      }
+    }
+
+    has_one_gift = lists.promises.count(promise => promise.senders.has(guest)) == 1
+    if has_one_gift and noes != asked { continue }
+    for at in noes { parcels[at].not_from.push(guest) }
+  }
+
+  parcels
+}
+
+fn expect_no_choice(lists: Lists) {
+  after = report_on(lists)
+  for parcel in lists.parcels {
+    expect after.entries(parcel).all(entry => entry.choices == [[]])
+  }
+}
+
+test "a round's answers leave no choice, whichever best explanation they agree with" (seed: u64) {
+  for lists in [model.any_shower(seed), model.crowded_shower(seed)] {
+    questions = report_on(lists).round(lists.parcels)
+    truths = model.best_explanations(lists)
+    for parcels in Set.of(truths.map(truth => answered(lists, questions, truth))) {
+      expect_no_choice(Lists(parcels, lists.promises))
+    }
+  }
+}
+
+test "one round settles a shower of a real size" (seed: u64) {
+  lists = model.true_story(seed, max_gifts: 40).lists
+  questions = report_on(lists).round(lists.parcels)
+  parcels = answered(lists, questions, deduction.deduce(lists).explanation)
+  expect_no_choice(Lists(parcels, lists.promises))
+}
+
+test "guests are dropped from the last, capitals aside" {
+  promises = ["Cy", "ann", "Bob"].map(name => promise_of("", [name]))
+  lists = Lists([parcel_of("")], promises)
+  expect guests_to_ask(lists, deduction.deduce(lists).leeway) == ["ann", "Bob"]
+}
