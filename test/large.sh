@@ -49,3 +49,31 @@ expect_lines 1 'adds at least 2 gifts'
 { rows from 50 'Guest %d'; rows '' 50 Gran; } > promises.csv
 "$PROGRAM" parcels.csv promises.csv --today 2027-01-07 > out
 expect_lines 1 '^  Gran: Which of these'
+
+# Each of these takes about two seconds. The limit leaves room for a slow machine.
+run_by_guest() {
+  start=$(date +%s)
+  "$PROGRAM" parcels.csv promises.csv --today 2027-01-07 --by-guest > out
+  [ $(($(date +%s) - start)) -le 30 ] || { echo "--by-guest took over 30 seconds"; exit 1; }
+}
+
+# With no clues, a round has every guest but the last in sorted order.
+rows gift,arrived 1000 'gift %d,2027-01-02' > parcels.csv
+rows from 1000 'Guest %d' > promises.csv
+run_by_guest
+expect_lines 999 ': Which of these'
+expect_lines 0 '^  Guest 999: Which of these'
+
+# Each card has a name of its own, so no two of the million choices are the same.
+rows gift,arrived,from,thanked 1000 'gift %d,2027-01-02,Ann; Kid %d,Ann; Guest 1' > parcels.csv
+rows from 1000 'Ann; Guest %d' > promises.csv
+run_by_guest
+expect_lines 999 ': Which of these'
+expect_lines 1 '^  Guest 1$'
+expect_lines 0 '^  Ann$'
+
+# A thousand guests shared in one gift.
+rows gift,arrived,thanked 1 'crib,2027-01-02,Guest 1' > parcels.csv
+rows from,group 1000 'Guest %d,crib' > promises.csv
+run_by_guest
+expect_lines 999 '^    crib (row 2), with Guest 1, .*, deduced$'
