@@ -245,9 +245,34 @@ pub fn thanks(parcel: Parcel, promises: [Promise], verdict: Verdict) -> List<Tex
   }
 }
 
+pub spec fn is_in_a_choice(lists: Lists, leeway: Leeway, at: Int, name: Text) -> Bool {
+  opaque
+  lists.parcels.get(at) is some(parcel)
+    and leeway.possible.get(at) is some(possible)
+    and ((leeway.may_be_unexplained.get(at) == true and parcel.card.has(name))
+      or any index in possible { parcel.card.has(name) or lists.has_promised(name, index) })
+}
+
+pub spec fn is_in_every_choice(lists: Lists, leeway: Leeway, at: Int, name: Text) -> Bool {
+  opaque
+  lists.parcels.get(at) is some(parcel)
+    and leeway.possible.get(at) is some(possible)
+    and (parcel.card.has(name)
+      or (leeway.may_be_unexplained.get(at) == false
+        and every index in possible { lists.has_promised(name, index) }))
+}
+
 // Returns each set of people who may have sent the parcel at `at`, perhaps more than once. An empty
 // one stands for someone who's in neither list.
 pub fn choices(lists: Lists, leeway: Leeway, at: Int) -> List<List<Text>> {
+  claim every name: Text {
+    is_in_a_choice(lists, leeway, at, name) == any choice in result { choice.has(name) }
+  }
+
+  claim every name: Text {
+    is_in_every_choice(lists, leeway, at, name) == every choice in result { choice.has(name) }
+  }
+
   card = lists.parcels[at].card
   var found = leeway.possible[at].map(index => each_once(card, lists.promises[index].senders))
   if leeway.may_be_unexplained[at] { found.push(card) }

@@ -41,6 +41,10 @@ spec fn is_guest(promises: [Promise], name: Text) -> Bool {
   any promise in promises { promise.senders.has(name) }
 }
 
+pub spec fn Lists.has_promised(self, name: Text, index: Int) -> Bool {
+  @promises.get(index) is some(promise) and promise.senders.has(name)
+}
+
 pub fn Lists.new(take parcels: List<Parcel>, take promises: List<Promise>) -> Lists {
   claim result.parcels == old parcels and result.promises == old promises
 

@@ -58,8 +58,17 @@ fn thanks_for(lists: Lists, findings: Findings, at: Int) -> Thanks? {
   Thanks { at, names, is_deduced: verdict is :deduced(_) }
 }
 
+pub spec fn has_no_repeats(thanked: [Thanks]) -> Bool {
+  every position, thanks in thanked {
+    (every earlier in 0..position { thanked[earlier].at < thanks.at })
+      and every name in thanks.names { thanks.names.count(each => each == name) == 1 }
+  }
+}
+
 pub fn Outline.new(lists: Lists, patience: Patience) -> Outline {
   claim is_best(lists, result.findings.explanation)
+  claim deduction.hides_nothing(lists, result.findings.leeway)
+  claim has_no_repeats(result.thanked)
 
   // Each parcel is under one heading, once.
   claim every at in 0..lists.parcels.size {
