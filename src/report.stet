@@ -150,6 +150,8 @@ fn next_question_lines(
   patience: Patience,
   by_guest: Bool,
 ) -> List<Text> {
+  proved require deduction.hides_nothing(lists, findings.leeway)
+
   if by_guest {
     guests = round.guests_to_ask(lists, findings.leeway)
     if not guests.is_empty() { return round_lines(lists, findings, guests) }

@@ -2,6 +2,8 @@
 //
 // A guest tells two choices for a parcel apart by being in one and not in the other.
 import bitset { BitSet }
+import ./deduction { hides_nothing }
+import ./explanations { disagree_on, is_best, is_explanation }
 import ./gifts { Lists }
 import ./matching { Leeway }
 import ./sheet
@@ -10,44 +12,202 @@ import ./sheet
 // parcel by parcel would repeat most of the work.
 data Choice { guests: Set<Text>, parcels: BitSet }
 
+// This is the choice in which the parcel at `at` has this promise, or has none.
+spec fn Choice.stands_for(self, lists: Lists, at: Int, promise: Int?) -> Bool {
+  @parcels.has(at) and lists.parcels.get(at) is some(parcel) and every name: Text {
+    @guests.has(name)
+      == if promise is some(index) {
+        lists.has_promised(name, index)
+      } else {
+        parcel.card.has(name) and lists.guests.has(name)
+      }
+  }
+}
+
+spec fn has_choice(choices: [Choice], lists: Lists, at: Int, promise: Int?) -> Bool {
+  any choice in choices { choice.stands_for(lists, at, promise) }
+}
+
 // Anyone else on a card is in all of its parcel's choices, and so tells none apart.
 fn all_choices(lists: Lists, leeway: Leeway) -> List<Choice> {
-  var choices =
-    lists.promises.map(promise => Choice { guests: Set.of(promise.senders), parcels: BitSet() })
-  for at, parcel in lists.parcels {
-    for index in leeway.possible[at] { choices[index].parcels.add(at) }
-    if leeway.may_be_unexplained[at] {
-      guests = Set.of(parcel.card.filter(name => lists.guests.has(name)))
-      choices.push(Choice { guests, parcels: BitSet.of([at]) })
+  claim every at in 0..lists.parcels.size {
+    every index in leeway.possible.get(at) else [] {
+      result.get(index) is some(choice) and choice.stands_for(lists, at, index)
     }
   }
 
-  choices
+  claim every at in 0..lists.parcels.size {
+    if leeway.may_be_unexplained.get(at) == true { has_choice(result, lists, at, none) }
+  }
+
+  claim every choice in result {
+    every name in choice.guests { lists.guests.has(name) }
+  }
+
+  var unexplained = List<Choice>()
+  var promised =
+    lists.promises.map(promise => Choice { guests: Set.of(promise.senders), parcels: BitSet() })
+  for at, parcel in lists.parcels {
+    invariant every earlier in 0..at {
+      if leeway.may_be_unexplained.get(earlier) == true {
+        has_choice(unexplained, lists, earlier, none)
+      }
+    }
+
+    for index in leeway.possible[at] { promised[index].parcels.add(at) }
+    if leeway.may_be_unexplained[at] {
+      guests = Set.of(parcel.card.filter(name => lists.guests.has(name)))
+      unexplained.push(Choice { guests, parcels: BitSet.of([at]) })
+    }
+  }
+
+  promised + unexplained
+}
+
+spec fn are_rivals(one: Choice, other: Choice) -> Bool {
+  any at: Int { one.parcels.has(at) and other.parcels.has(at) }
+}
+
+spec fn tells_apart(guest: Text, one: Choice, other: Choice) -> Bool {
+  one.guests.has(guest) != other.guests.has(guest)
+}
+
+fn lacks_just(part: Set<Text>, whole: Set<Text>, guest: Text) -> Bool {
+  not part.has(guest) and whole.has_all(part) and whole.all(name => name == guest or part.has(name))
 }
 
 // Returns true if two choices for some parcel differ in nobody but this guest.
 fn is_only_difference(choices: [Choice], guest: Text) -> Bool {
-  for one in choices {
-    if not one.guests.has(guest) { continue }
-    var rest = copy one.guests
-    _ = rest.swap_remove(guest)
-    if choices.any(other => other.guests == rest and other.parcels.has_any(one.parcels)) {
-      return true
+  claim if not result {
+    every one in choices {
+      every other in choices {
+        if are_rivals(one, other) and tells_apart(guest, one, other) {
+          any name: Text { name != guest and tells_apart(name, one, other) }
+        }
+      }
     }
   }
 
-  false
+  choices.any(
+    one => one.guests.has(guest) and choices.any(other => {
+      lacks_just(other.guests, one.guests, guest) and other.parcels.has_any(one.parcels)
+    })
+  )
+}
+
+spec fn are_enough(asked: [Text], choices: [Choice]) -> Bool {
+  every one in choices {
+    every other in choices {
+      if are_rivals(one, other) and one.guests != other.guests {
+        any guest in asked { tells_apart(guest, one, other) }
+      }
+    }
+  }
+}
+
+// A guest who's dropped is taken out of the choices, which then differ only in those who remain.
+fn without_the_needless(take choices: List<Choice>, guests: [Text]) -> List<Text> {
+  proved require every choice in choices {
+    every name in choice.guests { guests.has(name) }
+  }
+
+  claim are_enough(result, old choices)
+
+  var asked = List<Text>()
+  for left, guest in reverse guests {
+    invariant choices.size == (old choices).size and every at, choice in choices {
+      identical(choice.parcels, (old choices)[at].parcels)
+        and every name in choice.guests { asked.has(name) or guests[..left].has(name) }
+    }
+
+    invariant every a, one in old choices {
+      every b, other in old choices {
+        every name: Text {
+          if tells_apart(name, choices[a], choices[b]) { tells_apart(name, one, other) }
+        }
+      }
+    }
+
+    invariant every a, one in old choices {
+      every b, other in old choices {
+        if are_rivals(one, other) and one.guests != other.guests {
+          any name: Text { tells_apart(name, choices[a], choices[b]) }
+        }
+      }
+    }
+
+    if is_only_difference(choices, guest) {
+      asked.insert(0, guest)
+    } else {
+      drop_guest(edit choices, guest)
+    }
+  }
+
+  asked
+}
+
+fn drop_guest(edit choices: List<Choice>, guest: Text) {
+  claim choices.size == (old choices).size and every at, before in old choices {
+    identical(choices[at].parcels, before.parcels) and every name: Text {
+      choices[at].guests.has(name) == (before.guests.has(name) and name != guest)
+    }
+  }
+
+  for edit choice in choices { _ = choice.guests.swap_remove(guest) }
+}
+
+proof fn someone_can_tell(
+  lists: Lists,
+  choices: [Choice],
+  asked: [Text],
+  at: Int,
+  name: Text,
+  one: [Int?],
+  other: [Int?],
+) {
+  require are_enough(asked, choices), disagree_on(lists, at, name, one, other)
+  require is_explanation(lists, one), has_choice(choices, lists, at, one[at])
+  require is_explanation(lists, other), has_choice(choices, lists, at, other[at])
+  claim any guest in asked { disagree_on(lists, at, guest, one, other) }
 }
 
 // Returns them in sorted order. There are none if no parcel has a choice of senders.
 pub fn guests_to_ask(lists: Lists, leeway: Leeway) -> List<Text> {
-  var choices = all_choices(lists, leeway), asked = List<Text>()
-  for _, guest in reverse sheet.sorted_names(lists.guests.keys()) {
-    if is_only_difference(choices, guest) {
-      asked.insert(0, guest)
-    } else {
-      for edit choice in choices { _ = choice.guests.swap_remove(guest) }
+  proved require hides_nothing(lists, leeway)
+
+  // If two best explanations give a parcel different senders, someone who's asked can say which is
+  // wrong.
+  claim every one: List<Int?> {
+    every other: List<Int?> {
+      every at in 0..lists.parcels.size {
+        every name: Text {
+          if is_best(lists, one)
+              and is_best(lists, other)
+              and disagree_on(lists, at, name, one, other) {
+            any guest in result { disagree_on(lists, at, guest, one, other) }
+          }
+        }
+      }
     }
+  }
+
+  choices = all_choices(lists, leeway)
+  spec all = choices
+  asked = without_the_needless(choices, sheet.sorted_names(lists.guests.keys()))
+  prove every one: List<Int?> {
+    every other: List<Int?> {
+      every at in 0..lists.parcels.size {
+        every name: Text {
+          if is_best(lists, one)
+              and is_best(lists, other)
+              and disagree_on(lists, at, name, one, other) {
+            any guest in asked { disagree_on(lists, at, guest, one, other) }
+          }
+        }
+      }
+    }
+  } by {
+    someone_can_tell(lists, all, asked, at, name, one, other)
   }
 
   asked
