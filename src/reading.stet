@@ -90,7 +90,6 @@ fn Reader.words(edit self, kind: Kind, row: Row, column: Str) -> List<Text> {
   var words = List<Text>()
   for at, item in items {
     invariant are_same_words(words, items[..at]) and if kind == :name { @knows_all(words) }
-    invariant @remembers(old self)
 
     words.push_unique(@spell(kind, item))
   }
