@@ -35,7 +35,7 @@
 - An unknown column is refused, since a misspelled one would lose its clues.
 - A row may leave off its last cells, but one with more cells than the header is refused, even if they're blank.
 - Punctuation is what Unicode calls so. That takes in *, # and ‼, even when it's drawn as an emoji, but not symbols such as +, ~ and <.
-- A row in which every cell counts as blank is skipped, as an empty row is.
+- A row in which every cell counts as blank is skipped, as an empty row is. So is one with nothing but names under `thanked`.
 - A list may be separated by commas, semicolons, tabs or bars, as its header shows. It has to be UTF-8.
 - The thanks give the names on the card first, and then the others in sorted order.
 - In a warning, a name's words end at spaces, punctuation and symbols. So "Rosa" is in "Rosa?", and "Mary" in "Mary-Jo".
