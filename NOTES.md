@@ -1,11 +1,11 @@
 # Notes
 
 ## Open questions about the spec
-- Should a row with names under `thanked`, and nothing else, be refused? It's skipped, since the report has to be the same as with that column empty. So those names count for no parcel.
+- Should `--slack` let a parcel arrive before a promise's first mailing day? Say that Ann said 14 December, and her rattle was postmarked the 11th and came on the 13th. The ticket makes that postmark good with `--slack 3`, but SPEC.md says that no parcel is paired with a promise mailed after it arrived. That rule is kept, so the two aren't paired until the host corrects Ann's date.
 
 ## Rules that must always hold
 1. Nobody is named as a certain sender on a guess: ruling out that pairing has to leave fewer gifts explained.
-2. No parcel is paired with a promise mailed after it arrived, not even as a possibility.
+2. No parcel is paired with a promise mailed after it arrived, not even as a possibility. That goes by the first mailing day that the host gave, whatever the slack.
 3. Everyone who shared in a group gift appears exactly once in its thanks, whichever apostrophe each list uses.
 4. If elimination can name the senders, they're named, and a pairing that's still possible is never hidden.
 5. Without `--by-guest`, every parcel is in the report exactly once. With it or without, a promised gift that may not have come is never left out.
@@ -15,6 +15,8 @@
 9. With `--by-guest`, each thanks that's owed is listed under its person exactly once, and no other is listed as owed.
 10. Names under `thanked` are never evidence. Without `--by-guest`, the report is the same as with that column empty.
 11. If a round's answers all agree with one best explanation, then once they're written in, no parcel has a choice of senders.
+12. Without `--slack`, or with 0, a postmark has to be one of the mailing days, and the report is as it was before that option.
+13. More slack never leaves fewer parcels explained.
 
 ## Other rules
 - A pairing is a parcel and the people who sent it. If Ann promised two books and two came, both are certainly hers, though nobody knows which is which.
@@ -24,11 +26,12 @@
 - If a guest could give some number of yeses in more than 5,000 ways, as with three among 33 parcels, only the yeses before that are weighed. The stated gain still holds, but such a guest may be passed over for one who settles less.
 - An answer fits the lists if it agrees with some way of explaining the most gifts, even one in which a guest's promise goes to some other parcel than the one with their card. Any other answer may settle less than the report says.
 - A mailing week starts on the date that's written, and a parcel that arrived on that first day may be paired with it.
+- A parcel with a guest's card gets no warning that it's an extra gift, once the slack lets it fit a promise.
 - The wait is 14 days unless `--wait` is given. A gift may still be in the mail on the 14th day after its last mailing day, and may be lost from the 15th.
 - A card fits a promise if it has one of the promise's senders on it, and no other guest who made a promise. Anyone else on the card is thanked too.
 - A card that names all the senders of each promise that it fits takes one of them ahead of a parcel with no card. A card that may be from just one member of a group doesn't.
 - A parcel only joins the thank-you list once all of its senders are known, so one with Ann's card waits while it might be her group's gift.
-- The rows of a group pool their clues, and it's a mistake for them to disagree.
+- The rows of a group pool their clues, and it's a mistake for them to disagree, whatever the slack. Slack is counted from the mailing days that the rows share.
 - A promise with no mailing date may be lost as soon as nothing that fits it has come.
 - When several promises compete for too few parcels, they're listed together, and may be lost if any of them is overdue.
 - With no parcel in doubt, the question is about the first gift that may be lost, and failing that about the first parcel that nothing explains.
