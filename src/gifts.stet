@@ -34,6 +34,7 @@ pub type Lists {
   pub readonly parcels: List<Parcel>,
   pub readonly promises: List<Promise>,
   pub readonly guests: Set<Text>,  // Everyone who made a promise, in the order they're listed.
+  pub readonly slack: Size,  // How many days a postmark may be outside a promise's mailing days.
 }
   claim every name: Text { @guests.has(name) == is_guest(@promises, name) }
 
@@ -45,11 +46,15 @@ pub spec fn Lists.has_promised(self, name: Text, index: Int) -> Bool {
   @promises.get(index) is some(promise) and promise.senders.has(name)
 }
 
-pub fn Lists.new(take parcels: List<Parcel>, take promises: List<Promise>) -> Lists {
-  claim result.parcels == old parcels and result.promises == old promises
+pub fn Lists.new(
+  take parcels: List<Parcel>,
+  take promises: List<Promise>,
+  slack: Size = 0,
+) -> Lists {
+  claim result.parcels == old parcels and result.promises == old promises and result.slack == slack
 
   guests = Set.of(promises.flat_map(promise => copy promise.senders))
-  Lists { parcels, promises, guests }
+  Lists { parcels, promises, guests, slack }
 }
 
 // Returns the names of both lists, each of them once.
@@ -68,10 +73,11 @@ pub spec fn is_mailed_too_late(promise: Promise, parcel: Parcel) -> Bool {
   promise.mailed is some(mailing) and parcel.arrived < mailing.first
 }
 
-spec fn has_other_postmark(promise: Promise, parcel: Parcel) -> Bool {
+spec fn has_other_postmark(promise: Promise, parcel: Parcel, slack: Int) -> Bool {
   promise.mailed is some(mailing)
     and parcel.postmark is some(day)
-    and (day < mailing.first or mailing.last < day)
+    and (day.day_number() < mailing.first.day_number() - slack
+      or mailing.last.day_number() + slack < day.day_number())
 }
 
 spec fn has_other_category(promise: Promise, parcel: Parcel) -> Bool {
@@ -101,16 +107,21 @@ spec fn has_other_card(promises: [Promise], promise: Promise, parcel: Parcel) ->
 // what rest on this, and not on `fits`, so that code which refused too much would break them.
 pub spec fn Lists.rules_out(self, parcel: Parcel, promise: Promise) -> Bool {
   is_mailed_too_late(promise, parcel)
-    or has_other_postmark(promise, parcel)
+    or has_other_postmark(promise, parcel, @slack)
     or has_other_category(promise, parcel)
     or has_other_shop(promise, parcel)
     or is_disowned(promise, parcel)
     or has_other_card(@promises, promise, parcel)
 }
 
-fn dates_agree(parcel: Parcel, promise: Promise) -> Bool {
+fn Mailing.is_near(self, day: Date, slack: Size) -> Bool {
+  time.days_between(day, @first) <= slack and time.days_between(@last, day) <= slack
+}
+
+// The slack is only for the postmark. A parcel still can't arrive before the first mailing day.
+fn dates_agree(parcel: Parcel, promise: Promise, slack: Size) -> Bool {
   mailing = promise.mailed else return true
-  if parcel.postmark is some(day) and not (mailing.first <= day <= mailing.last) { return false }
+  if parcel.postmark is some(day) and not mailing.is_near(day, slack) { return false }
   mailing.first <= parcel.arrived
 }
 
@@ -138,7 +149,7 @@ pub fn Lists.fits(self, parcel: Parcel, promise: Promise) -> Bool {
   claim result == not @rules_out(parcel, promise)
   claim if result { not is_mailed_too_late(promise, parcel) }
 
-  dates_agree(parcel, promise)
+  dates_agree(parcel, promise, @slack)
     and categories_agree(parcel, promise)
     and shops_agree(parcel, promise)
     and @names_agree(parcel, promise)

@@ -1,8 +1,8 @@
 import ./samples { january, mailed_between, parcel_of, promise_of }
 
 // Cy is another guest who made a promise.
-fn could_be(parcel: Parcel, promise: Promise) -> Bool {
-  Lists([parcel], [promise, promise_of("", ["Cy"])]).options()[0].has(0)
+fn could_be(parcel: Parcel, promise: Promise, slack: Size = 0) -> Bool {
+  Lists([parcel], [promise, promise_of("", ["Cy"])], slack).options()[0].has(0)
 }
 
 test "a parcel can arrive on the first mailing day, but not before it" {
@@ -16,6 +16,21 @@ test "a postmark has to be one of the mailing days" {
   for (day, is_inside) in [(1, false), (2, true), (8, true), (9, false)] {
     expect could_be(Parcel { ..parcel_of(""), postmark: january(day) }, promise) == is_inside
   }
+}
+
+test "slack allows a postmark that many days early or late, and no more" {
+  promise = Promise { senders: ["Ann"], mailed: mailed_between(4, 6) }
+  for (day, is_near) in [(1, false), (2, true), (5, true), (8, true), (9, false)] {
+    expect could_be(Parcel { ..parcel_of(""), postmark: january(day) }, promise, slack: 2)
+      == is_near
+  }
+}
+
+test "no slack lets a parcel arrive before the first mailing day" {
+  slack = each(3, 1 << 56)
+  parcel = Parcel { ..parcel_of(""), postmark: each(january(9), none) }
+  expect could_be(parcel, Promise { senders: ["Ann"], mailed: mailed_between(10, 16) }, slack)
+  expect not could_be(parcel, Promise { senders: ["Ann"], mailed: mailed_between(11, 17) }, slack)
 }
 
 test "a category or a shop only counts when both sides give one" {

@@ -28,12 +28,19 @@ data Options {
   today: Date?,        // judge what's overdue as of this day
   // how many days a gift may be in the mail before it may be lost, and a note may wait
   wait: Size = 14,
+  // how many days before or after a promise's mailing days its postmark may be.
+  // The parcel still can't have arrived before the first of them
+  slack: Size = 0,
   // list the thanks that each guest is still owed, and ask enough questions to settle every choice
   by_guest: Bool,
 }
 
 Options is cli.Cli {
-  parcels as "PARCELS", promises as "PROMISES", today as "--today DATE", wait as "--wait DAYS"
+  parcels as "PARCELS",
+  promises as "PROMISES",
+  today as "--today DATE",
+  wait as "--wait DAYS",
+  slack as "--slack DAYS"
 }
 
 data Failure { exit_code: u8, message: Text }
@@ -61,7 +68,7 @@ fn run(options: Options) {
   var reader = reading.Reader()
   promises = read_list(options.promises, text => reader.promises(text))
   parcels = read_list(options.parcels, text => reader.parcels(text, today))
-  lists = Lists(parcels, promises)
+  lists = Lists(parcels, promises, options.slack)
 
   patience = Patience { today, days_in_the_mail: options.wait }
   output = report.write(lists, patience, options.by_guest)

@@ -563,11 +563,15 @@ test "the report is the same as with nothing under thanked" (start: u64) with sc
   })
 }
 
-fn expect_by_guest(parcels: Str, promises: Str, stdout: Str, wait: Int = 14) {
+fn expect_report(parcels: Str, promises: Str, options: Str, stdout: Str) {
   with_lists(parcels, promises, () => {
-    expect run_command("parcels.csv promises.csv --today 2027-01-07 --by-guest --wait {wait}")
+    expect run_command("parcels.csv promises.csv --today 2027-01-07 {options}")
       == CommandResult { stdout }
   })
+}
+
+fn expect_by_guest(parcels: Str, promises: Str, stdout: Str, wait: Int = 14) {
+  expect_report(parcels, promises, "--by-guest --wait {wait}", stdout)
 }
 
 test "--by-guest lists what each person is still owed thanks for" with scenarios {
@@ -766,4 +770,174 @@ test "--by-guest leaves the other sections and the warnings alone" (start: u64) 
       expect Report(by_guest.stdout).under(heading) == Report(plain.stdout).under(heading)
     }
   })
+}
+
+const late_rattle = "gift,arrived,category,postmark\nrattle,2026-12-20,toy,2026-12-16\n"
+const toy_from_ann = "from,category,mailed\nAnn,toy,2026-12-14\n"
+
+test "--slack pairs a parcel that was mailed a little late" with scenarios {
+  stdout = settled_report(["Ann: rattle (row 2), deduced"])
+  expect_report(late_rattle, toy_from_ann, "--slack 2", stdout)
+}
+
+test "too little slack is the same as none" with scenarios {
+  stdout = """
+    Thank-you list
+      Nobody yet.
+
+    Sender not certain
+      rattle (row 2): no promise is left that fits it
+
+    May be lost
+      Ann (toy, mailing 2026-12-14)
+
+    Ask next
+      Ann (toy, mailing 2026-12-14): Was it mailed, and is there a tracking number?
+
+    """
+  expect_report(late_rattle, toy_from_ann, each("--slack 1", "--slack 0", ""), stdout)
+}
+
+test "slack counts from both ends of a week, which is printed as it was given" with scenarios {
+  parcels = """
+    gift,arrived,category,postmark
+    rattle,2026-12-17,toy,2026-12-11
+    board book,2026-12-28,book,2026-12-23
+    bib,2026-12-17,clothes,2026-12-10
+    towel,2026-12-28,bath,2026-12-24
+    """
+  promises = """
+    from,category,mailed
+    Ann,toy,week of 2026-12-14
+    Bob,book,week of 2026-12-14
+    Cy,clothes,week of 2026-12-14
+    Di,bath,week of 2026-12-14
+    """
+  stdout = """
+    Thank-you list
+      Ann: rattle (row 2), deduced
+      Bob: board book (row 3), deduced
+
+    Sender not certain
+      bib (row 4): no promise is left that fits it
+      towel (row 5): no promise is left that fits it
+
+    May be lost
+      Cy (clothes, mailing 2026-12-14 to 2026-12-20)
+      Di (bath, mailing 2026-12-14 to 2026-12-20)
+
+    Ask next
+      Cy (clothes, mailing 2026-12-14 to 2026-12-20): Was it mailed, and is there a tracking number?
+
+    """
+  expect_report(parcels, promises, "--slack 3", stdout)
+}
+
+test "a near postmark counts no less than an exact one" with scenarios {
+  parcels = """
+    gift,arrived,category,postmark
+    rattle,2026-12-20,toy,2026-12-14
+    blocks,2026-12-21,toy,2026-12-15
+    """
+  promises = "from,category,mailed\nAnn,toy,2026-12-14\nBob,toy,2026-12-15\n"
+  stdout = """
+    Thank-you list
+      Nobody yet.
+
+    Sender not certain
+      rattle (row 2): Ann; or Bob
+      blocks (row 3): Ann; or Bob
+
+    Ask next
+      Ann: Which of these did you send, alone or with others?
+        rattle (row 2)
+        blocks (row 3)
+      Any answer that fits the lists adds at least 2 gifts to the thank-you list.
+      For a yes, put all of that parcel's senders in its "from" column.
+      For none of them, put Ann in the "not from" column of each.
+
+    """
+  expect_report(parcels, promises, "--slack 1", stdout)
+}
+
+test "slack applies to a group, and doesn't move the day on which a gift may be lost"
+    with scenarios {
+  parcels = """
+    gift,arrived,category,postmark,thanked
+    stroller,2026-12-30,gear,2026-12-22,Ann
+    ,,,,Bob
+    """
+  promises = """
+    from,category,mailed,group
+    Ann,gear,week of 2026-12-14,pram
+    Bob,,2026-12-17,pram
+    Cy,book,2026-12-23,
+    Di,bath,2026-12-24,
+    """
+  stdout = """
+    Thank now
+      Bob
+        stroller (row 2), with Ann, deduced
+
+    May be lost
+      Cy (book, mailing 2026-12-23)
+
+    Too soon to worry
+      Di (bath, mailing 2026-12-24)
+
+    Ask next
+      Cy (book, mailing 2026-12-23): Was it mailed, and is there a tracking number?
+
+    """
+  expect_report(parcels, promises, "--slack 5 --by-guest", stdout)
+}
+
+test "the other clues have to agree, however much slack there is" with scenarios {
+  parcels = """
+    gift,arrived,category,shop,postmark,not from
+    rattle,2027-01-05,toy,Etsy,2027-01-02,Cy
+    """
+  promises = """
+    from,category,shop,mailed
+    Ann,toy,Etsy,2026-11-02
+    Bob,toy,Target,2027-01-02
+    Cy,toy,Etsy,2027-01-02
+    """
+  stdout = """
+    Thank-you list
+      Ann: rattle (row 2), deduced
+
+    Too soon to worry
+      Bob (toy, from Target, mailing 2027-01-02)
+      Cy (toy, from Etsy, mailing 2027-01-02)
+
+    Ask next
+      Nothing for now.
+
+    """
+  expect_report(parcels, promises, "--slack 10000000", stdout)
+}
+
+test "slack doesn't let a group's rows disagree" with scenarios {
+  parcels = "gift,arrived,postmark\nstroller,2026-12-20,2026-12-14\n"
+  with_lists(parcels, "from,mailed,group\nAnn,2026-12-14,pram\nBob,2026-12-15,pram\n", () => {
+    result = run_command("parcels.csv promises.csv --today 2027-01-07 --slack 3")
+    expect result.exit_code == 1 and result.stdout == "" and result.stderr.contains("pram")
+  })
+}
+
+test "--slack refuses what --wait does" with scenarios {
+  with_lists(late_rattle, toy_from_ann, () => {
+    for days in ["-1", "1.5", "two", "2d", "", "72057594037927937"] {
+      wait = run_command("parcels.csv promises.csv --wait {days}")
+      slack = run_command("parcels.csv promises.csv --slack {days}")
+      expect slack.exit_code == 2 and slack.stdout == "" and slack.stderr.contains("--slack")
+      expect slack.stderr == wait.stderr.replace("--wait", "--slack")
+    }
+  })
+}
+
+test "a card with a near postmark isn't called an extra gift" with scenarios {
+  parcels = "gift,arrived,postmark,from\nrattle,2026-12-20,2026-12-16,Ann\n"
+  expect_report(parcels, toy_from_ann, "--slack 2", settled_report(["Ann: rattle (row 2)"]))
 }

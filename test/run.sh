@@ -36,6 +36,7 @@ expect_text err 'no such file or folder'
 expect_exit 0 "$PROGRAM" --help
 expect_text out usage
 expect_text out --by-guest
+expect_text out '--slack DAYS'
 expect_text out '"thanked" has the names'
 
 # Runs the program with its output on descriptor 4, where it can't be written.
