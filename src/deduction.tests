@@ -74,9 +74,18 @@ test "ruling out anyone who's thanked without a card explains fewer parcels" (se
     for name in names.filter(each => not parcel.card.has(each)) {
       var parcels = copy lists.parcels
       parcels[at].not_from.push(name)
-      for other in model.explanations(Lists(parcels, lists.promises)) {
+      for other in model.explanations(model.with_parcels(lists, parcels)) {
         expect most is some(count) and model.explained(other) < count
       }
     }
   }
+}
+
+test "more slack never leaves fewer parcels explained" (seed: u64) {
+  shower = model.any_shower(seed)
+  counts = List.filled_by(8, slack => {
+    model.explained(deduce(Lists(shower.parcels, shower.promises, slack)).explanation)
+  })
+
+  expect counts.is_sorted()
 }

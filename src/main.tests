@@ -1,6 +1,6 @@
 // These tests run the real main on a simulated machine.
 import server/scenarios { CommandResult, run_command, start_command, write_file }
-import ./gifts { Promise }
+import ./gifts { Parcel, Promise }
 import ./model
 import ./printed { Entry, Expected, Missing, Report }
 import ./samples { january }
@@ -169,7 +169,8 @@ fn run_on_files(files: written.Files, options: Str = "--today 2027-01-20") -> Co
 
 // Writes the shower's two files, runs the command on them and reads what it prints.
 fn report_on(shower: Lists, seed: u64, options: Str = "--today 2027-01-20") -> Report {
-  result = run_on_files(written.files(shower, seed), options)
+  slack = if shower.slack == 0 { "" } else { " --slack {shower.slack}" }
+  result = run_on_files(written.files(shower, seed), "{options}{slack}")
   expect result.exit_code == 0
   Report(result.stdout)
 }
@@ -191,7 +192,7 @@ test "a name that's not on the card is only thanked if ruling it out explains fe
       for name in names.filter(each => not parcel.card.has(each)) {
         var parcels = copy shower.parcels
         parcels[at].not_from.push(name)
-        expect model.most_explained(Lists(parcels, shower.promises)) < most
+        expect model.most_explained(model.with_parcels(shower, parcels)) < most
       }
     }
   })
@@ -761,9 +762,11 @@ test "a guest who's in every choice was rightly thanked, and isn't asked" with s
 
 test "--by-guest leaves the other sections and the warnings alone" (start: u64) with scenarios {
   for_some_seeds(start, seed => {
-    files = written.files(model.partly_thanked(model.any_shower(seed), seed), seed)
-    plain = run_on_files(files)
-    by_guest = run_on_files(files, "--today 2027-01-20 --by-guest")
+    shower = model.partly_thanked(model.any_shower(seed), seed)
+    files = written.files(shower, seed)
+    options = "--today 2027-01-20 --slack {shower.slack}"
+    plain = run_on_files(files, options)
+    by_guest = run_on_files(files, "{options} --by-guest")
     expect by_guest.exit_code == 0 and by_guest.stderr == plain.stderr
     expect by_guest.stdout.starts_with("Thank now\n")
     for heading in ["Sender not certain", "May be lost", "Too soon to worry"] {
@@ -940,4 +943,20 @@ test "--slack refuses what --wait does" with scenarios {
 test "a card with a near postmark isn't called an extra gift" with scenarios {
   parcels = "gift,arrived,postmark,from\nrattle,2026-12-20,2026-12-16,Ann\n"
   expect_report(parcels, toy_from_ann, "--slack 2", settled_report(["Ann: rattle (row 2)"]))
+}
+
+test "--slack 0 changes nothing, and other slack only matters to a postmark" (start: u64)
+    with scenarios {
+  for_some_seeds(start, seed => {
+    shower = model.any_shower(seed)
+    options = "--today 2027-01-20{if seed % 3 == 0 { " --by-guest" } else { "" }}"
+    files = written.files(shower, seed)
+    expect run_on_files(files, "{options} --slack 0") == run_on_files(files, options)
+
+    parcels = shower.parcels.map(parcel => Parcel { ..parcel, postmark: none })
+    unmarked = written.files(model.with_parcels(shower, parcels), seed)
+    plain = run_on_files(unmarked, options)
+    expect plain.exit_code == 0
+    expect run_on_files(unmarked, "{options} --slack 30") == plain
+  })
 }

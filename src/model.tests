@@ -1,5 +1,6 @@
 // A slow model of the rules, which tries every explanation, and small showers to try it on.
 import random
+import time
 import ./gifts { Lists, Parcel, Promise }
 import ./samples { every_matching, january, mailed_between }
 
@@ -36,6 +37,13 @@ fn drawn_promise(edit rng: random.Rng, index: Int) -> Promise {
   }
 }
 
+// Half of the showers have none.
+fn drawn_slack(edit rng: random.Rng) -> Size { rng.below(2) * (1 + rng.below(2)) }
+
+pub fn with_parcels(shower: Lists, parcels: [Parcel]) -> Lists {
+  Lists(parcels, shower.promises, shower.slack)
+}
+
 // It has few guests, categories and days, so that they often clash or tie.
 pub fn small_shower(seed: u64) -> Lists {
   var rng = random.new(seed), parcels = List<Parcel>(), promises = List<Promise>()
@@ -54,22 +62,23 @@ pub fn small_shower(seed: u64) -> Lists {
   }
 
   for index in 0..rng.below(7) { promises.push(drawn_promise(edit rng, index)) }
-  Lists(parcels, promises)
+  Lists(parcels, promises, drawn_slack(edit rng))
 }
 
-// A shower in which each parcel really is a promised gift, and nobody has misremembered.
+// A shower in which each parcel really is a promised gift, and nobody has misremembered. A guest
+// may be early or late by as much as the slack, but nothing comes before its first mailing day.
 pub data TrueStory { lists: Lists, sent_by: List<List<Text>> }
 
 // The parents note only some of what there is to see.
-fn parcel_for(edit rng: random.Rng, promise: Promise, at: Int) -> Parcel {
+fn parcel_for(edit rng: random.Rng, promise: Promise, at: Int, slack: Size) -> Parcel {
   days = promise.mailed else mailed_between(1, 10)
-  mailed_on = rng.between(days.first.day, days.last.day)
+  mailed_on = rng.between(max(days.first.day - slack, 1), days.last.day + slack)
   category = promise.category else "bib"
   signers = some_of(edit rng, promise.senders, 3)
   Parcel {
     row: at + 2,
     gift: "gift {at}",
-    arrived: january(mailed_on + rng.below(3)),
+    arrived: january(max(mailed_on + rng.below(3), Int(days.first.day))),
     categories: if rng.below(3) == 0 { [] } else { some_of(edit rng, ["quilt"], 4) + [category] },
     shop: if rng.below(3) == 0 { none } else { promise.shop else "Etsy" },
     postmark: if rng.below(3) == 0 { january(mailed_on) } else { none },
@@ -83,12 +92,13 @@ pub fn true_story(seed: u64, max_gifts: Int = 6) -> TrueStory {
   promises = List.filled_by(1 + rng.below(max_gifts), index => drawn_promise(edit rng, index))
   var delivered = promises.filter(_ => rng.below(5) > 0)
   rng.shuffle(edit delivered)
+  slack = drawn_slack(edit rng)
   for at, promise in delivered {
-    parcels.push(parcel_for(edit rng, promise, at))
+    parcels.push(parcel_for(edit rng, promise, at, slack))
     sent_by.push(Set.of(promise.senders + parcels[at].card).keys().sorted())
   }
 
-  TrueStory { lists: Lists(parcels, promises), sent_by }
+  TrueStory { lists: Lists(parcels, promises, slack), sent_by }
 }
 
 // Clues that are drawn at random often clash, while a true story has longer chains to deduce.
@@ -118,13 +128,16 @@ pub fn crowded_shower(seed: u64) -> Lists {
 pub fn partly_thanked(shower: Lists, seed: u64) -> Lists {
   var rng = random.new(seed +% 1), parcels = copy shower.parcels
   for edit parcel in parcels { parcel.already_thanked = some_of(edit rng, everyone, 4) }
-  Lists(parcels, shower.promises)
+  with_parcels(shower, parcels)
 }
 
-fn clashes(parcel: Parcel, promise: Promise, promises: [Promise]) -> Bool {
+fn clashes(parcel: Parcel, promise: Promise, lists: Lists) -> Bool {
   if promise.mailed is some(days) {
     if days.first > parcel.arrived { return true }
-    if parcel.postmark is some(day) and not days.first.through(days.last).has(day) { return true }
+    if parcel.postmark is some(day) {
+      gaps = days.first.through(days.last).map(said => time.days_between(said, day).abs())
+      if gaps.all(gap => gap > lists.slack) { return true }
+    }
   }
 
   if promise.category is some(said) and parcel.categories.size > 0 {
@@ -134,19 +147,19 @@ fn clashes(parcel: Parcel, promise: Promise, promises: [Promise]) -> Bool {
   if promise.shop is some(said) and parcel.shop is some(shop) and said != shop { return true }
   if promise.senders.any(name => parcel.not_from.has(name)) { return true }
 
-  guests_on_card = parcel.card.filter(name => promises.any(each => each.senders.has(name)))
+  guests_on_card = parcel.card.filter(name => lists.promises.any(each => each.senders.has(name)))
   if parcel.card.size > 0 and guests_on_card.size == 0 { return true }
   guests_on_card.any(name => not promise.senders.has(name))
 }
 
-fn fitting(parcel: Parcel, promises: [Promise]) -> List<Int> {
+fn fitting(parcel: Parcel, lists: Lists) -> List<Int> {
   List
-    .filled_by(promises.size, index => index)
-    .filter(index => not clashes(parcel, promises[index], promises))
+    .filled_by(lists.promises.size, index => index)
+    .filter(index => not clashes(parcel, lists.promises[index], lists))
 }
 
 pub fn explanations(lists: Lists) -> List<List<Int?>> {
-  every_matching(lists.parcels.map(parcel => fitting(parcel, lists.promises)))
+  every_matching(lists.parcels.map(parcel => fitting(parcel, lists)))
 }
 
 pub fn explained(explanation: [Int?]) -> Int { explanation.count(promise => promise is not none) }
@@ -165,7 +178,7 @@ pub fn fullest_explanations(lists: Lists) -> List<List<Int?>> {
 pub fn best_explanations(lists: Lists) -> List<List<Int?>> {
   signed = List.filled_by(lists.parcels.size, at => at).filter(at => {
     parcel = lists.parcels[at]
-    fitting(parcel, lists.promises)
+    fitting(parcel, lists)
       .all(index => Set.of(parcel.card).has_all(Set.of(lists.promises[index].senders)))
   })
 

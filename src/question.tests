@@ -84,7 +84,7 @@ test "matches a model that asks every guest, whatever really happened" (seed: u6
     if parcels.is_empty() { continue }
 
     outcomes = Set.of(truths.map(truth => reply(lists, truth, guest, parcels)))
-    worst = outcomes.map(each => model_progress(Lists(each, lists.promises))).min()
+    worst = outcomes.map(each => model_progress(model.with_parcels(lists, each))).min()
       else panic("there's an answer")
     if worst > to_beat {
       to_beat = worst
@@ -103,7 +103,7 @@ test "the gain is still met when there are too many answers to weigh" (seed: u64
   for parcels in Set.of(
     truths.map(truth => reply(lists, truth, question.guest, question.parcels))
   ) {
-    expect model_progress(Lists(parcels, lists.promises)).0 >= least
+    expect model_progress(model.with_parcels(lists, parcels)).0 >= least
   }
 }
 
@@ -129,7 +129,7 @@ test "asking and asking again closes every parcel, and names nobody wrongly" (
   while question_for(lists) is some(question) {
     answered = reply(lists, truth, question.guest, question.parcels)
     expect answered != lists.parcels
-    lists = Lists(answered, start.promises)
+    lists = model.with_parcels(start, answered)
   }
 
   for at, verdict in deduction.deduce(lists).verdicts {

@@ -76,7 +76,7 @@ test "any answer that fits the lists adds as many gifts as the report says" (see
   asked = Report(write(lists, patience_on_the_20th)).question(lists.parcels) else return
   truths = model.fullest_explanations(lists)
   for parcels in Set.of(truths.map(truth => answered(lists, asked, truth))) {
-    expect thanked_count(Lists(parcels, lists.promises)) >= thanked_count(lists) + asked.gain
+    expect thanked_count(model.with_parcels(lists, parcels)) >= thanked_count(lists) + asked.gain
   }
 }
 
@@ -87,7 +87,7 @@ test "once an answer is written down, the guest is only beside the parcels that 
   asked = Report(write(lists, patience_on_the_20th)).question(lists.parcels) else return
   truths = model.fullest_explanations(lists)
   for parcels in Set.of(truths.map(truth => answered(lists, asked, truth))) {
-    report = Report(write(Lists(parcels, lists.promises), patience_on_the_20th))
+    report = Report(write(model.with_parcels(lists, parcels), patience_on_the_20th))
     for at in asked.parcels {
       for names in report.entries(parcels[at])[0].choices {
         expect names.has(asked.guest) == parcels[at].card.has(asked.guest)

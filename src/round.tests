@@ -80,7 +80,7 @@ test "a round's answers leave no choice, whichever best explanation they agree w
     questions = report_on(lists).round(lists.parcels)
     truths = model.best_explanations(lists)
     for parcels in Set.of(truths.map(truth => answered(lists, questions, truth))) {
-      expect_no_choice(Lists(parcels, lists.promises))
+      expect_no_choice(model.with_parcels(lists, parcels))
     }
   }
 }
@@ -89,7 +89,7 @@ test "one round settles a shower of a real size" (seed: u64) {
   lists = model.true_story(seed, max_gifts: 40).lists
   questions = report_on(lists).round(lists.parcels)
   parcels = answered(lists, questions, deduction.deduce(lists).explanation)
-  expect_no_choice(Lists(parcels, lists.promises))
+  expect_no_choice(model.with_parcels(lists, parcels))
 }
 
 test "guests are dropped from the last, capitals aside" {
