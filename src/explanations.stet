@@ -93,3 +93,20 @@ pub spec fn is_puzzle_of(lists: Lists, puzzle: Puzzle) -> Bool {
     and puzzle.goes_first == signed_flags(lists)
     and puzzle.promise_count == lists.promises.size
 }
+
+// Whatever explains the parcels with less slack still does with more, so a best explanation with
+// more has at least as many of them.
+pub proof fn more_slack_explains_no_fewer(
+  strict: Lists,
+  loose: Lists,
+  before: [Int?],
+  after: [Int?],
+) {
+  require loose.parcels == strict.parcels and loose.promises == strict.promises
+  require strict.slack <= loose.slack
+
+  claim if is_explanation(strict, before) { is_explanation(loose, before) }
+  claim if is_best(strict, before) and is_best(loose, after) {
+    pair_count(before) <= pair_count(after)
+  }
+}

@@ -186,6 +186,15 @@ pub proof fn thanks_are_no_evidence(
   claim lists.fits(Parcel { ..parcel, already_thanked }, promise) == lists.fits(parcel, promise)
 }
 
+// With no slack, a postmark has to be one of the mailing days.
+pub proof fn no_slack_is_exact(lists: Lists, parcel: Parcel, promise: Promise) {
+  claim if lists.slack == 0 and promise.mailed is some(days) and parcel.postmark is some(day) {
+    lists.fits(parcel, promise)
+      == (days.first <= day <= days.last
+        and lists.fits(Parcel { ..parcel, postmark: none }, promise))
+  }
+}
+
 pub spec fn Lists.could_pair(self, parcel: Parcel, index: Int) -> Bool {
   0 <= index < @promises.size and not @rules_out(parcel, @promises[index])
 }
