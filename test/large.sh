@@ -53,7 +53,7 @@ expect_lines 1 '^  Gran: Which of these'
 # Each of these takes about two seconds. The limit leaves room for a slow machine.
 run_by_guest() {
   start=$(date +%s)
-  "$PROGRAM" parcels.csv promises.csv --today 2027-01-07 --by-guest > out
+  "$PROGRAM" parcels.csv promises.csv --today 2027-01-07 --by-guest "$@" > out
   [ $(($(date +%s) - start)) -le 30 ] || { echo "--by-guest took over 30 seconds"; exit 1; }
 }
 
@@ -77,3 +77,14 @@ rows gift,arrived,thanked 1 'crib,2027-01-02,Guest 1' > parcels.csv
 rows from,group 1000 'Guest %d,crib' > promises.csv
 run_by_guest
 expect_lines 999 '^    crib (row 2), with Guest 1, .*, deduced$'
+
+# Each guest mailed a day late, and a year after the one before.
+rows gift,arrived,postmark 1000 'gift %d,2027-01-02,%04d-01-02' > parcels.csv
+rows from,mailed 1000 'Guest %d,%04d-01-01' > promises.csv
+"$PROGRAM" parcels.csv promises.csv --today 2027-01-07 --slack 1 > out
+expect_lines 1000 '^  Guest \([0-9]*\): gift \1 (row [0-9]*), deduced$'
+
+# With the most slack that's allowed, those postmarks are no clue at all.
+run_by_guest --slack 72057594037927936
+expect_lines 0 deduced
+expect_lines 999 ': Which of these'
