@@ -41,3 +41,49 @@ These aren't ruled out by SPEC.md, README.md or NOTES.md, but each could hurt a 
 5. **Should a group that's split in other ways get a warning?** `car seat` and `carseat` are two gifts, as are the rows `Ann; Bob` and `Ann; Bob; Cy`. The spare promise then gets its guests thanked for an unrelated parcel.
 6. **Should ditto marks be refused?** In a file that's typed by hand, `bib,2027-01-02," / fox,2027-01-02,"` is valid CSV for one row, so the fox is left out of the report.
 7. **Is the limit of 5,000 answers acceptable?** With 33 parcels and no clues, ten of them Gran's and two Bob's, it asks Bob, which settles two. Asking Gran would settle ten.
+
+## 2027-01-08, a second review, at a7bb36f
+Three more bugs were found, and again none is in the deduction itself. The code hasn't changed since the first review, so its bugs and questions are still open. As above, ` / ` separates rows, and today is 2027-01-07.
+
+### What I tried
+- About 8,000 random showers of 8 to 40 gifts, each followed through the built program for ten weeks, with true answers and thanks written in while parcels were still coming. Each week, the senders, the choices and the total of missing gifts agreed with a separate model, and shuffling the rows changed no sender or choice. Each question settled what it said, and no round left a choice. In the end, every sender had been thanked once, and nobody else had.
+- Asking a guest whom the program doesn't consider, answers that don't fit the lists, and a promise that's added after an answer.
+- Capitals and accents in German, Greek, French, Spanish and Turkish, plurals, nicknames, and row numbers after blank lines and cells of several lines.
+- Today's date under 13 settings of `TZ`, other ways to write dates and options, odd file names, and the two lists swapped.
+- 1,000 gifts with four names on each card, which took 3 to 5 s with `--by-guest`.
+
+### Bugs
+**1. A common plural, or a name without its accents, gets no warning, so the wrong guest is thanked, or one guest twice.**
+
+| Parcels | Promises | What it prints |
+|-|-|-|
+| `gift,arrived,category / sundress,2027-01-02,dress` | `from,category / Ann,dresses / Bob,` | `Bob: sundress (row 2), deduced`, and Ann's gift may be lost |
+| `gift,arrived,category / bow,2027-01-02,accessory` | `from,category / Ann,accessories / Bob,` | `Bob: bow (row 2), deduced`, and Ann's gift may be lost |
+| `gift,arrived,from / crib,2027-01-02,Ann; Jose Garcia` | `from / Ann; José García` | `Ann, Jose Garcia and José García: crib (row 2), deduced` |
+
+Each should come with a warning, which README.md promises for "a word that's nearly the same in both lists, such as `book` and `books`". Nothing is written to standard error. The first review's bug 1 breaks the same promise, but no letters are swapped here.
+
+**2. A guest who's in all of a parcel's choices is never asked about it, even when that's the most useful question.**
+
+| Parcels | Promises | What it asks |
+|-|-|-|
+| `gift,arrived / crib,2027-01-02 / pram,2027-01-02 / swing,2027-01-02` | `from / Gran; Ann / Gran; Bob / Gran; Cy` | Ann, whose answer settles one gift |
+| `gift,arrived,from / crib,2027-01-02,Gran` | The same | Ann, whose no settles nothing |
+
+It should ask Gran. The question is "alone or with others?", and a yes is written in with all of the parcel's senders. So any answer of hers that fits the lists settles every parcel. NOTES.md and README.md both say that the question goes to the guest whose least helpful answer settles the most. Add a promise from `Di` to the first case, and the program does ask Gran, and says that her answer "adds at least 3 gifts".
+
+This may have been meant, since a test is called "it doesn't ask a guest who's sure to have shared in the parcel". But that loses nothing in the test's own case, and SPEC.md, README.md and NOTES.md make no such exception.
+
+**3. A Turkish name in capitals is another guest, so one guest is thanked twice.**
+
+With the parcels `gift,arrived,from / crib,2027-01-02,YILDIZ; Ann` and the promises `from / Yıldız; Ann`, it prints `YILDIZ, Ann and Yıldız: crib (row 2), deduced`, with no warning. It should print `Yıldız and Ann: crib (row 2)`, since `YILDIZ` is that name in capitals, and README.md says that capitals don't matter. `İpek` and `ipek` are two guests too.
+
+### For the owner to decide
+These are numbered on from the first review's. None gets a warning.
+
+8. **Should the report say how to write "I sent it alone"?** The promises are `Ann; Bob` and `Cy`, and Ann is asked about a bib, which she sent as an extra by herself. The report says to put all of its senders under `from`. With `Ann` there, it prints `Ann and Bob: bib (row 2), deduced`, and their real gift is no longer under "May be lost". Only README.md says to put Bob under `not from`.
+9. **Should every no be written down?** Ann has one promise, and says yes to a rattle and no to a fox. The report only asks for the yes to be written. If the host later adds a second promise from her, with no details, the fox is deduced to be hers.
+10. **Should a line break in a cell separate names?** `Aunt Rosa`, typed on two lines of one cell, is thanked as "Aunt and Rosa". That's deliberate in the code, but README.md, NOTES.md and `--help` don't mention it.
+11. **Should a repeated row get a warning?** With `Ann,toy` listed twice, and her card on a rattle, a stranger's fox is deduced to be hers too. A group's repeated row does get one. Likewise, if Ann's rattle is listed again without its card, Bob is thanked for it, and his own gift isn't listed as missing.
+12. **Should more pairs of names get a warning?** The only promise is from `Gran`. If her quilt's card says `Grandma`, or a fox has `Grandma` under `not from`, the fox is deduced to be Gran's. And with `Zoë` on one of a group's rows and `Zoe` on another, both are thanked.
+13. **Should "Ask next" move on from a lost gift?** Ann's book and Bob's toy may be lost, and nothing explains a bib. It only asks Ann whether hers was mailed, even with `--by-guest`. There's nowhere to write her yes, so the other two questions wait until her gift comes or her row is changed.
