@@ -960,3 +960,53 @@ test "--slack 0 changes nothing, and other slack only matters to a postmark" (st
     expect run_on_files(unmarked, "{options} --slack 30") == plain
   })
 }
+
+fn near_miss_warning(written: Str, promised: Str) -> Text {
+  "who-sent: warning: \"{written}\" among the parcels isn't the same as \"{promised}\" among the promises\n"
+}
+
+fn report_without_ann(gift: Str, clue: Str) -> Text {
+  """
+    Thank-you list
+      Bob: {gift} (row 2), deduced
+
+    May be lost
+      Ann ({clue})
+
+    Ask next
+      Ann ({clue}): Was it mailed, and is there a tracking number?
+
+    """
+}
+
+test "two swapped letters get a warning" with scenarios {
+  parcels = "gift,arrived,shop\nrattle,2027-01-02,Esty\n"
+  with_lists("", "", () => {
+    expect run_on_the_7th(parcels, "from,shop\nAnn,Etsy\nBob,\n") == CommandResult {
+      stdout: report_without_ann("rattle", "from Etsy"),
+      stderr: near_miss_warning("Esty", "Etsy"),
+    }
+  })
+}
+
+test "a plural that adds more than a letter gets a warning" with scenarios {
+  (one, many) = each(("accessory", "accessories"), ("dress", "dresses"))
+  parcels = "gift,arrived,category\nbow,2027-01-02,{one}\n"
+  with_lists("", "", () => {
+    expect run_on_the_7th(parcels, "from,category\nAnn,{many}\nBob,\n") == CommandResult {
+      stdout: report_without_ann("bow", many),
+      stderr: near_miss_warning(one, many),
+    }
+  })
+}
+
+test "a misspelled name, or one without its accents, gets a warning" with scenarios {
+  (slip, name) = each(("Jose Garcia", "José García"), ("Micheal", "Michael"))
+  parcels = "gift,arrived,from\ncrib,2027-01-02,Ann; {slip}\n"
+  with_lists("", "", () => {
+    expect run_on_the_7th(parcels, "from\nAnn; {name}\n") == CommandResult {
+      stdout: settled_report(["Ann, {slip} and {name}: crib (row 2), deduced"]),
+      stderr: near_miss_warning(slip, name),
+    }
+  })
+}
