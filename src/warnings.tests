@@ -1,3 +1,4 @@
+import random
 import ./samples { parcel_of, promise_of }
 
 test "which words look alike" {
@@ -5,7 +6,13 @@ test "which words look alike" {
     expect looks_like(a, b) and looks_like(b, a)
   }
 
-  for (a, b) in [("book", "bookend"), ("Al", "Bo"), ("Aunt Sue", "Aunt Rosa"), ("??", "Ann")] {
+  for (a, b) in [
+    ("book", "bookend"),
+    ("Gran", "Grandma"),
+    ("Al", "Bo"),
+    ("Aunt Sue", "Aunt Rosa"),
+    ("??", "Ann"),
+  ] {
     expect not looks_like(a, b) and not looks_like(b, a)
   }
 }
@@ -98,6 +105,94 @@ test "a slip in either list is pointed out, whatever the other rows say" (
     for lists in showers {
       expect about(lists).any(warning => warning.contains("\"{slip}\""))
     }
+  }
+}
+
+// There are few, so that drawn words are often alike.
+const plain_letters: List<Text> = ["e", "i", "l", "o", "s", "y", "한"]
+
+const accented_letters: List<(Text, List<Text>)> = [
+  ("e", ["é", "e\u{308}", "ệ", "Ę"]),
+  ("i", ["í", "Î"]),
+  ("l", ["ł", "ľ"]),
+  ("o", ["ø", "ọ\u{301}"]),
+  ("s", ["ş", "Š"]),
+  ("y", ["ý"]),
+]
+
+fn drawn_word(edit rng: random.Rng) -> List<Text> {
+  List.filled_by(2 + rng.below(4), _ => plain_letters[rng.below(plain_letters.size)])
+}
+
+fn with_some_accents(edit rng: random.Rng, word: [Text]) -> Text {
+  word
+    .map(letter => {
+      (_, forms) = accented_letters.first_where(entry => entry.0 == letter) else return letter
+      forms.get(rng.below(forms.size * 2)) else letter
+    })
+    .join("")
+}
+
+// Returns the word itself, and all that one of README.md's slips can make of it.
+fn every_slip_of(word: [Text]) -> List<List<Text>> {
+  var slips: List<List<Text>> = [word, word + ["e", "s"]]
+  if word.last() == "y" { slips.push(word[..word.size - 1] + ["i", "e", "s"]) }
+  for at in 0..=word.size {
+    (before, rest) = (word[..at], word[at..])
+    for letter in plain_letters { slips.push(before + [letter] + rest) }
+    if rest.size < 1 { continue }
+    slips.push(before + rest[1..])
+    for letter in plain_letters { slips.push(before + [letter] + rest[1..]) }
+    if rest.size >= 2 { slips.push(before + [rest[1], rest[0]] + rest[2..]) }
+  }
+
+  slips
+}
+
+// Returns a shower for each column in which a parcel's word is compared with the promises'.
+fn showers_with(came: Text, said: [Text]) -> List<Lists> {
+  guests = said.map(name => promise_of("", [name]))
+  [
+    Lists([parcel_of(came)], said.map(category => promise_of(category, ["Ann"]))),
+    Lists([Parcel { ..parcel_of(""), shop: came }], said.map(shop => Promise {
+      senders: ["Ann"],
+      shop,
+    })),
+    Lists([parcel_of("", [came])], guests),
+    Lists([Parcel { ..parcel_of(""), not_from: [came] }], guests),
+  ]
+}
+
+fn near_miss_count(lists: Lists, came: Text, said: Text) -> Int {
+  about(lists).count(warning => {
+    warning == "\"{came}\" among the parcels isn't the same as \"{said}\" among the promises"
+  })
+}
+
+test "every slip gets a warning, accents aside, even beside another near miss" (seed: u64) {
+  var rng = random.new(seed)
+  word = drawn_word(edit rng)
+  for slip in every_slip_of(word) {
+    (a, b) = (with_some_accents(edit rng, word), with_some_accents(edit rng, slip))
+    (came, said) = if rng.below(2) == 0 { (a, b) } else { (b, a) }
+    if came == said { continue }
+
+    var promised: List<Text> = [said, "{came}x"]
+    rng.shuffle(edit promised)
+    for lists in showers_with(came, promised) {
+      for each in promised { expect near_miss_count(lists, came, each) == 1 }
+    }
+  }
+}
+
+test "a word that takes two slips gets no warning" (seed: u64) {
+  var rng = random.new(seed)
+  word = drawn_word(edit rng)
+  near = every_slip_of(word)
+  for other in every_slip_of(near[rng.below(near.size)]) {
+    if other.is_empty() or near.has(other) or every_slip_of(other).has(word) { continue }
+    (came, said) = (with_some_accents(edit rng, word), with_some_accents(edit rng, other))
+    for lists in showers_with(came, [said]) { expect about(lists).is_empty() }
   }
 }
 
