@@ -42,6 +42,7 @@
 - A list may be separated by commas, semicolons, tabs or bars, as its header shows. It has to be UTF-8.
 - The thanks give the names on the card first, and then the others in sorted order.
 - In a warning, a name's words end at spaces, punctuation and symbols. So "Rosa" is in "Rosa?", and "Mary" in "Mary-Jo".
+- A parcel's word gets a warning for each word among the promises that it's nearly the same as. Spaces and punctuation don't count as a difference there, a stroke as in "ł" or "ø" is an accent, and "ß" is "ss".
 - Two groups get no warning if their names differ in a space, a digit or punctuation, as "car seat" and "carseat" or "pool A" and "pool 1" do.
 - A name under `thanked` is printed as the other columns spell it, even on a later row. It gets no warning, and may be under `not from` too.
 - With `--by-guest`, names are sorted by Unicode's numbers for their characters, capitals and the kind of apostrophe aside. So "Émile" comes after "Zoe".

@@ -1,17 +1,39 @@
 // Points out likely slips in the lists. Elimination trusts them completely, so one misspelled word
 // can name the wrong sender for some other parcel.
+import text_search
 import unicode
 import ./gifts { Lists, Parcel, Promise }
 import ./groups
 import ./sheet
 
+// Returns what's left of each after the start that they share.
+fn endings(a: [Char], b: [Char]) -> ([Char], [Char]) {
+  var at = 0
+  while at < a.size and at < b.size and a[at] == b[at] { at += 1 }
+  (a[at..], b[at..])
+}
+
 // Returns true if at most one character was added, dropped or changed.
 fn is_one_edit_apart(a: [Char], b: [Char]) -> Bool {
   if a.size > b.size { return is_one_edit_apart(b, a) }
-  var at = 0
-  while at < a.size and a[at] == b[at] { at += 1 }
-  if at == a.size { return b.size - a.size <= 1 }
-  a[at..] == b[at + 1..] or a[at + 1..] == b[at + 1..]
+  (short, long) = endings(a, b)
+  if short.is_empty() { return long.size <= 1 }
+  short == long[1..] or short[1..] == long[1..]
+}
+
+fn is_one_swap_apart(a: [Char], b: [Char]) -> Bool {
+  (one, other) = endings(a, b)
+  if one.size < 2 or other.size < 2 { return false }
+  one[0] == other[1] and one[1] == other[0] and one[2..] == other[2..]
+}
+
+// A plain "s" is one edit, so it isn't needed here.
+fn is_plural_of(many: [Char], one: [Char]) -> Bool {
+  endings(many, one) is (['e', 's'], []) | (['i', 'e', 's'], ['y'])
+}
+
+fn is_one_slip_apart(a: [Char], b: [Char]) -> Bool {
+  is_one_edit_apart(a, b) or is_one_swap_apart(a, b) or is_plural_of(a, b) or is_plural_of(b, a)
 }
 
 // "group 1" and "group 2" aren't, since a digit isn't a letter.
@@ -31,13 +53,27 @@ fn has_words_of(whole: [Text], part: [Text]) -> Bool {
   not part.is_empty() and part.all(word => whole.has(word))
 }
 
-// "books" looks like "book", "Aunt Rosa" like "Rosa", and "book/toy" like "toy".
-fn looks_like(word: Str, other: Str) -> Bool {
-  a = words_in(word)
-  b = words_in(other)
-  is_one_edit_apart(a.join("").char_list(), b.join("").char_list())
-    or has_words_of(a, b)
-    or has_words_of(b, a)
+// The forms in which a text is compared. Its letters leave out spaces and punctuation.
+type Wording { text: Text, words: List<Text>, letters: List<Char>, bare_letters: List<Char> }
+
+fn Wording.new(text: Str) -> Wording {
+  words = words_in(text)
+  joined = words.join("")
+  Wording {
+    text,
+    words,
+    letters: joined.char_list(),
+    bare_letters: text_search.fold(joined).char_list(),
+  }
+}
+
+// "books" looks like "book", "Aunt Rosa" like "Rosa", and "book/toy" like "toy". The letters are
+// compared with their accents too, since taking those off turns "æ" into two.
+fn looks_like(a: Wording, b: Wording) -> Bool {
+  is_one_slip_apart(a.letters, b.letters)
+    or is_one_slip_apart(a.bare_letters, b.bare_letters)
+    or has_words_of(a.words, b.words)
+    or has_words_of(b.words, a.words)
 }
 
 // Returns the positions of each two items that are alike, with the earlier one first.
@@ -54,10 +90,11 @@ fn alike_pairs<T>(items: [T], are_alike: fn(T, T) -> Bool) -> List<(Int, Int)> {
 
 // Finds the parcels' words that are nearly what some promise has, even if another has it exactly.
 fn near_misses(written: [Text], promised: Set<Text>) -> List<Text> {
-  others = promised.keys()
-  Set.of(written).filter_map(word => {
-    similar = try others.first_where(other => other != word and looks_like(word, other))
-    "\"{word}\" among the parcels isn't the same as \"{similar}\" among the promises"
+  others = promised.map(text => Wording(text))
+  Set.of(written).map(text => Wording(text)).flat_map(word => {
+    others.filter(other => other.text != word.text and looks_like(word, other)).map(similar => {
+      "\"{word.text}\" among the parcels isn't the same as \"{similar.text}\" among the promises"
+    })
   })
 }
 

@@ -2,8 +2,14 @@ import random
 import ./samples { parcel_of, promise_of }
 
 test "which words look alike" {
-  for (a, b) in [("book", "Books"), ("Zoe", "Zoë"), ("Targt", "Target"), ("Rosa", "Aunt Rosa")] {
-    expect looks_like(a, b) and looks_like(b, a)
+  for (a, b) in [
+    ("book", "Books"),
+    ("Zoe", "Zoë"),
+    ("Targt", "Target"),
+    ("Rosa", "Aunt Rosa"),
+    ("Kjær", "Kjor"),
+  ] {
+    expect looks_like(Wording(a), Wording(b)) and looks_like(Wording(b), Wording(a))
   }
 
   for (a, b) in [
@@ -13,7 +19,7 @@ test "which words look alike" {
     ("Aunt Sue", "Aunt Rosa"),
     ("??", "Ann"),
   ] {
-    expect not looks_like(a, b) and not looks_like(b, a)
+    expect not looks_like(Wording(a), Wording(b)) and not looks_like(Wording(b), Wording(a))
   }
 }
 
