@@ -754,6 +754,7 @@ test "a guest who's in every choice was rightly thanked, and isn't asked" with s
       Bob: Did you send this, alone or with others?
         stroller (row 2)
       For a yes, put all of that parcel's senders in its "from" column.
+      If anyone in a group with the guest didn't share in it, put them in its "not from" column.
       For a no, put the guest in its "not from" column, unless they said yes to their only gift.
 
     """
@@ -1009,4 +1010,31 @@ test "a misspelled name, or one without its accents, gets a warning" with scenar
       stderr: near_miss_warning(slip, name),
     }
   })
+}
+
+test "a guest in a group is told how to say that she sent it alone" with scenarios {
+  stdout = """
+    Thank-you list
+      Nobody yet.
+
+    Sender not certain
+      bib (row 2): Ann and Bob; or Cy
+      hat (row 3): Ann and Bob; or Cy
+
+    Ask next
+      Ann: Which of these did you send, alone or with others?
+        bib (row 2)
+        hat (row 3)
+      Any answer that fits the lists adds at least 2 gifts to the thank-you list.
+      For a yes, put all of that parcel's senders in its "from" column.
+      If anyone in a group with the guest didn't share in it, put them in its "not from" column.
+      For each no, put Ann in that parcel's "not from" column.
+
+    """
+  expect_report(
+    "gift,arrived\nbib,2027-01-02\nhat,2027-01-02\n",
+    "from\nAnn; Bob\nCy\n",
+    "",
+    stdout,
+  )
 }
