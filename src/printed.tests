@@ -1,6 +1,6 @@
 // Reads the report on a drawn shower, as the parents would. Names come back sorted, in the model's
 // spelling, and as often as they were printed.
-import ./gifts { Parcel }
+import ./gifts { Lists, Parcel }
 import ./written { meant }
 
 pub type Report { sections: Map<Text, List<Text>> }
@@ -107,4 +107,18 @@ pub fn Report.round(self, parcels: [Parcel]) -> List<(Text, List<Int>)> {
   }
 
   questions
+}
+
+// Returns the parcel with a yes written in, by the lines under "Ask next" and nothing else.
+pub fn Report.with_yes(self, lists: Lists, take parcel: Parcel, guest: Text, senders: [Text]) -> Parcel {
+  for name in senders { parcel.card.push_unique(name) }
+  if @under("Ask next").any(line => line.starts_with("If anyone in a group with the guest")) {
+    for promise in lists.promises.filter(each => each.senders.has(guest)) {
+      for name in promise.senders {
+        if not parcel.card.has(name) { parcel.not_from.push_unique(name) }
+      }
+    }
+  }
+
+  parcel
 }

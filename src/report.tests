@@ -1,3 +1,4 @@
+import ./gifts
 import ./model
 import ./printed { Asked, Report }
 import ./samples { january }
@@ -92,6 +93,59 @@ test "once an answer is written down, the guest is only beside the parcels that 
       for names in report.entries(parcels[at])[0].choices {
         expect names.has(asked.guest) == parcels[at].card.has(asked.guest)
       }
+    }
+  }
+}
+
+// Returns each set of people who could have sent the parcel with the guest, promised or not.
+fn conceivable_senders(parcel: Parcel, guest: Text) -> List<List<Text>> {
+  var sets = List.filled(1, gifts.each_once(parcel.card, [guest]))
+  for name in model.everyone.filter(
+    each => not sets[0].has(each) and not parcel.not_from.has(each)
+  ) {
+    sets.append(sets.map(names => names + [name]))
+  }
+
+  sets
+}
+
+test "whoever a guest says sent a parcel, following the report thanks just them" (
+  seed: u64,
+  by_guest: Bool,
+) {
+  for lists in [model.any_shower(seed), model.crowded_shower(seed)] {
+    report = Report(write(lists, patience_on_the_20th, by_guest))
+    for (guest, asked) in report.round(lists.parcels) {
+      at = asked[Int(seed % u64(asked.size))]
+      for senders in conceivable_senders(lists.parcels[at], guest) {
+        var parcels = copy lists.parcels
+        parcels[at] = report.with_yes(lists, parcels[at], guest, senders)
+        after = Report(write(model.with_parcels(lists, parcels), patience_on_the_20th))
+        expect after.thanks(parcels[at]) == senders.sorted()
+      }
+    }
+  }
+}
+
+test "the line about groups follows the one for a yes, just if someone who's asked is in one" (
+  seed: u64,
+  by_guest: Bool,
+) {
+  for lists in [model.any_shower(seed), model.crowded_shower(seed)] {
+    report = Report(write(lists, patience_on_the_20th, by_guest))
+    questions = report.round(lists.parcels)
+    is_in_group = questions.any(((guest, _)) => {
+      lists.promises.any(promise => promise.senders.has(guest) and promise.senders != [guest])
+    })
+
+    lines = report.under("Ask next")
+    expect lines.count(line => line.starts_with("If anyone in a group")) == Int(is_in_group)
+    if is_in_group {
+      [.., yes_line, group_line, no_line] = lines else panic("a question has its instructions")
+      expect yes_line.starts_with("For a yes") and group_line.starts_with("If anyone in a group")
+      expect no_line.starts_with(
+        if by_guest or questions[0].1.size == 1 { "For a no" } else { "For each no" }
+      )
     }
   }
 }
