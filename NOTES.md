@@ -17,6 +17,7 @@
 11. If a round's answers all agree with one best explanation, then once they're written in, no parcel has a choice of senders.
 12. Without `--slack`, or with 0, a postmark has to be one of the mailing days, and the report is as it was before that option.
 13. More slack never leaves fewer parcels explained.
+14. Once a yes is written in as the report says, just the senders that it names are thanked for that parcel.
 
 ## Other rules
 - A pairing is a parcel and the people who sent it. If Ann promised two books and two came, both are certainly hers, though nobody knows which is which.
@@ -25,6 +26,7 @@
 - The most useful question is the one whose least helpful answer adds the most gifts to the thank-you list. A tie goes to the one that leaves the fewest pairings open, and then to the guest who's listed first.
 - If a guest could give some number of yeses in more than 5,000 ways, as with three among 33 parcels, only the yeses before that are weighed. The stated gain still holds, but such a guest may be passed over for one who settles less.
 - An answer fits the lists if it agrees with some way of explaining the most gifts, even one in which a guest's promise goes to some other parcel than the one with their card. Any other answer may settle less than the report says.
+- If a guest who's asked shares any promise with someone else, the line after "For a yes" says to put those who didn't share in the parcel under `not from`. A round has that line once. Without `--by-guest`, such a guest's noes are all written in, as are those of a guest with several promises.
 - A mailing week starts on the date that's written, and a parcel that arrived on that first day may be paired with it.
 - A parcel with a guest's card gets no warning that it's an extra gift, once the slack lets it fit a promise.
 - The wait is 14 days unless `--wait` is given. A gift may still be in the mail on the 14th day after its last mailing day, and may be lost from the 15th.

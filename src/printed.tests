@@ -110,7 +110,13 @@ pub fn Report.round(self, parcels: [Parcel]) -> List<(Text, List<Int>)> {
 }
 
 // Returns the parcel with a yes written in, by the lines under "Ask next" and nothing else.
-pub fn Report.with_yes(self, lists: Lists, take parcel: Parcel, guest: Text, senders: [Text]) -> Parcel {
+pub fn Report.with_yes(
+  self,
+  lists: Lists,
+  take parcel: Parcel,
+  guest: Text,
+  senders: [Text],
+) -> Parcel {
   for name in senders { parcel.card.push_unique(name) }
   if @under("Ask next").any(line => line.starts_with("If anyone in a group with the guest")) {
     for promise in lists.promises.filter(each => each.senders.has(guest)) {

@@ -138,8 +138,15 @@ fn gift_count(lists: Lists, guest: Text) -> Int {
   lists.promises.count(promise => promise.senders.has(guest))
 }
 
-// A yes uses up a guest's only promise. If they made several, their noes have to be written too.
-pub fn needs_each_no(lists: Lists, guest: Text) -> Bool { gift_count(lists, guest) > 1 }
+pub fn is_in_a_group(lists: Lists, guest: Text) -> Bool {
+  lists.promises.any(promise => promise.senders.size > 1 and promise.senders.has(guest))
+}
+
+// A yes uses up a guest's only promise, unless it's a group's and they sent this without the group.
+// If a promise may be left, their noes have to be written too.
+pub fn needs_each_no(lists: Lists, guest: Text) -> Bool {
+  gift_count(lists, guest) > 1 or is_in_a_group(lists, guest)
+}
 
 // "None of them" is an answer, and so is each yes by itself.
 spec fn has_short_answers(answers: [Answer], yeses: [Yes]) -> Bool {
@@ -208,13 +215,10 @@ fn Situation.candidate(self, guest: Text) -> Candidate? {
   Candidate { guest, parcels, yeses: proof_only(yeses), answers: @answers_from(guest, yeses) }
 }
 
-// Returns a way to explain as many gifts as before, in which each yes is from just its senders.
+// Returns a way to explain as many gifts as before, in which each yes has one of its options.
 fn Situation.explanation_with(self, take options: List<List<Int>>, yeses: [Yes]) -> List<Int?>? {
   var goes_first = List.filled(options.size, false)
-  for yes in yeses {
-    options[yes.parcel].retain(index => @have_same_senders(index, yes.promise))
-    goes_first[yes.parcel] = true
-  }
+  for yes in yeses { goes_first[yes.parcel] = true }
 
   puzzle = Puzzle { options, goes_first, promise_count: @lists.promises.size }
   pairs = puzzle.best_matching(@findings.explanation).promise_of
@@ -236,13 +240,14 @@ fn Situation.progress_after(self, candidate: Candidate, answer: Answer) -> Progr
     }
   }
 
-  explanation = try @explanation_with(options, answer.yeses)
+  // With the rest of the guest's groups under "not from", only these senders' promises still fit.
   for yes in answer.yeses {
     edit parcel = parcels[yes.parcel]
     parcel.card = gifts.each_once(parcel.card, promises[yes.promise].senders)
-    options[yes.parcel].retain(index => @lists.fits(parcel, promises[index]))
+    options[yes.parcel].retain(index => @have_same_senders(index, yes.promise))
   }
 
+  explanation = try @explanation_with(options, answer.yeses)
   progress_of(deduction.weigh(parcels, promises, options, explanation))
 }
 

@@ -24,12 +24,16 @@ test "it doesn't ask a guest who's sure to have shared in the parcel" {
 }
 
 test "it allows for a yes to a promise that a card has taken" {
-  // If Di sent the last parcel alone, it's in the same doubt as the first, and nothing is settled.
-  // Any answer from Cy settles at least one of them.
+  // Di may say that she sent the last parcel alone, though the book has taken that promise.
   parcels = [parcel_of("", ["Di"]), parcel_of("book", ["Di"]), parcel_of("")]
   promises = [promise_of("", ["Di"]), promise_of("toy", ["Cy", "Di"])]
-  expect question_for(Lists(parcels, promises))
-    == Question { guest: "Cy", parcels: [0, 2], least_gain: 1 }
+  lists = Lists(parcels, promises)
+  findings = deduction.deduce(lists)
+  expect findings.leeway.possible[2] == [1]
+  expect Situation(lists, findings, max_combinations)
+    .yeses_to("Di", 2)
+    .has(Yes { parcel: 2, promise: 0 })
+  expect question_for(lists) == Question { guest: "Di", parcels: [2], least_gain: 1 }
 }
 
 fn model_progress(lists: Lists) -> (Int, Int) {
@@ -57,17 +61,20 @@ fn model_doubts(lists: Lists, best: [List<Int?>], guest: Text) -> List<Int> {
 
 // Returns the parcels with the guest's whole answer written in, if `truth` is what happened.
 fn reply(lists: Lists, truth: [Int?], guest: Text, asked: [Int]) -> List<Parcel> {
+  theirs = lists.promises.filter(promise => promise.senders.has(guest))
+  companions = Set.of(theirs.flat_map(promise => copy promise.senders)).keys()
   var parcels = copy lists.parcels, noes = List<Int>()
   for at in asked {
     if truth[at] is some(index) and lists.promises[index].senders.has(guest) {
       for name in lists.promises[index].senders { parcels[at].card.push_unique(name) }
+      parcels[at].not_from.append(companions.filter(name => not parcels[at].card.has(name)))
     } else {
       noes.push(at)
     }
   }
 
-  // Once a guest's only gift is found, the rest goes without saying.
-  if noes == asked or lists.promises.count(promise => promise.senders.has(guest)) > 1 {
+  // Once the only gift of a guest who's in no group is found, the rest goes without saying.
+  if noes == asked or theirs.size > 1 or companions != [guest] {
     for at in noes { parcels[at].not_from.push(guest) }
   }
 

@@ -106,7 +106,17 @@ fn asking_lines(lists: Lists, guest: Text, parcels: [Int]) -> List<Text> {
   lines
 }
 
-const for_a_yes = "For a yes, put all of that parcel's senders in its \"from\" column."
+// One member's name under "from" may stand for a whole group, unless the others are ruled out.
+fn lines_for_a_yes(lists: Lists, guests: [Text]) -> List<Text> {
+  var lines: List<Text> = ["For a yes, put all of that parcel's senders in its \"from\" column."]
+  if guests.any(guest => question.is_in_a_group(lists, guest)) {
+    lines.push(
+      "If anyone in a group with the guest didn't share in it, put them in its \"not from\" column."
+    )
+  }
+
+  lines
+}
 
 fn question_lines(lists: Lists, asked: Question) -> List<Text> {
   guest = asked.guest
@@ -117,7 +127,7 @@ fn question_lines(lists: Lists, asked: Question) -> List<Text> {
     lines.push("Any answer that fits the lists adds at least {gain} to the thank-you list.")
   }
 
-  lines.push(for_a_yes)
+  lines.append(lines_for_a_yes(lists, [guest]))
   lines.push(
     if asked.parcels.size == 1 {
       "For a no, put {guest} in its \"not from\" column."
@@ -135,7 +145,7 @@ fn round_lines(lists: Lists, findings: Findings, guests: [Text]) -> List<Text> {
     asking_lines(lists, guest, question.parcels_to_ask_about(lists, findings, guest))
   })
 
-  lines.push(for_a_yes)
+  lines.append(lines_for_a_yes(lists, guests))
   lines.push(
     "For a no, put the guest in its \"not from\" column, unless they said yes to their only gift."
   )

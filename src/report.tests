@@ -50,11 +50,11 @@ test "a true story of a real shower's size has its senders in the report" (seed:
 }
 
 // Follows the report's instructions for writing down an answer, which may be a yes to several.
-fn answered(lists: Lists, asked: Asked, truth: [Int?]) -> List<Parcel> {
+fn answered(lists: Lists, report: Report, asked: Asked, truth: [Int?]) -> List<Parcel> {
   var parcels = copy lists.parcels
   for at in asked.parcels {
     if truth[at] is some(index) and lists.promises[index].senders.has(asked.guest) {
-      for name in lists.promises[index].senders { parcels[at].card.push_unique(name) }
+      parcels[at] = report.with_yes(lists, parcels[at], asked.guest, lists.promises[index].senders)
     }
   }
 
@@ -74,9 +74,10 @@ fn thanked_count(lists: Lists) -> Int {
 
 test "any answer that fits the lists adds as many gifts as the report says" (seed: u64) {
   lists = model.any_shower(seed)
-  asked = Report(write(lists, patience_on_the_20th)).question(lists.parcels) else return
+  before = Report(write(lists, patience_on_the_20th))
+  asked = before.question(lists.parcels) else return
   truths = model.fullest_explanations(lists)
-  for parcels in Set.of(truths.map(truth => answered(lists, asked, truth))) {
+  for parcels in Set.of(truths.map(truth => answered(lists, before, asked, truth))) {
     expect thanked_count(model.with_parcels(lists, parcels)) >= thanked_count(lists) + asked.gain
   }
 }
@@ -85,9 +86,10 @@ test "once an answer is written down, the guest is only beside the parcels that 
   seed: u64,
 ) {
   lists = model.any_shower(seed)
-  asked = Report(write(lists, patience_on_the_20th)).question(lists.parcels) else return
+  before = Report(write(lists, patience_on_the_20th))
+  asked = before.question(lists.parcels) else return
   truths = model.fullest_explanations(lists)
-  for parcels in Set.of(truths.map(truth => answered(lists, asked, truth))) {
+  for parcels in Set.of(truths.map(truth => answered(lists, before, asked, truth))) {
     report = Report(write(model.with_parcels(lists, parcels), patience_on_the_20th))
     for at in asked.parcels {
       for names in report.entries(parcels[at])[0].choices {

@@ -47,14 +47,14 @@ test "a round has the guests and parcels that a model gives" (seed: u64) {
   }
 }
 
-// Follows the two lines at the end of a round, if `truth` is what happened.
-fn answered(lists: Lists, questions: [(Text, List<Int>)], truth: [Int?]) -> List<Parcel> {
+// Follows the lines at the end of a round, if `truth` is what happened.
+fn answered(lists: Lists, before: Report, truth: [Int?]) -> List<Parcel> {
   var parcels = copy lists.parcels
-  for (guest, asked) in questions {
+  for (guest, asked) in before.round(lists.parcels) {
     var noes = List<Int>()
     for at in asked {
       if truth[at] is some(index) and lists.promises[index].senders.has(guest) {
-        for name in lists.promises[index].senders { parcels[at].card.push_unique(name) }
+        parcels[at] = before.with_yes(lists, parcels[at], guest, lists.promises[index].senders)
       } else {
         noes.push(at)
       }
@@ -77,9 +77,9 @@ fn expect_no_choice(lists: Lists) {
 
 test "a round's answers leave no choice, whichever best explanation they agree with" (seed: u64) {
   for lists in [model.any_shower(seed), model.crowded_shower(seed)] {
-    questions = report_on(lists).round(lists.parcels)
+    before = report_on(lists)
     truths = model.best_explanations(lists)
-    for parcels in Set.of(truths.map(truth => answered(lists, questions, truth))) {
+    for parcels in Set.of(truths.map(truth => answered(lists, before, truth))) {
       expect_no_choice(model.with_parcels(lists, parcels))
     }
   }
@@ -87,8 +87,8 @@ test "a round's answers leave no choice, whichever best explanation they agree w
 
 test "one round settles a shower of a real size" (seed: u64) {
   lists = model.true_story(seed, max_gifts: 40).lists
-  questions = report_on(lists).round(lists.parcels)
-  parcels = answered(lists, questions, deduction.deduce(lists).explanation)
+  before = report_on(lists)
+  parcels = answered(lists, before, deduction.deduce(lists).explanation)
   expect_no_choice(model.with_parcels(lists, parcels))
 }
 
