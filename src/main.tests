@@ -1038,3 +1038,9 @@ test "a guest in a group is told how to say that she sent it alone" with scenari
     stdout,
   )
 }
+
+test "a Turkish name in capitals is the same guest" with scenarios {
+  parcels = "gift,arrived,from\ncrib,2027-01-02,YILDIZ; Ann\npram,2027-01-02,ipek; Bob\n"
+  stdout = settled_report(["Yıldız and Ann: crib (row 2)", "İpek and Bob: pram (row 3)"])
+  expect_report(parcels, "from\nYıldız; Ann\nİpek; Bob\n", "", stdout)
+}
