@@ -6,7 +6,7 @@
 ## Rules that must always hold
 1. Nobody is named as a certain sender on a guess: ruling out that pairing has to leave fewer gifts explained.
 2. No parcel is paired with a promise mailed after it arrived, not even as a possibility. That goes by the first mailing day that the host gave, whatever the slack.
-3. Everyone who shared in a group gift appears exactly once in its thanks, whichever apostrophe each list uses.
+3. Everyone who shared in a group gift appears exactly once in its thanks, whichever capitals or apostrophe each list uses.
 4. If elimination can name the senders, they're named, and a pairing that's still possible is never hidden.
 5. Without `--by-guest`, every parcel is in the report exactly once. With it or without, a promised gift that may not have come is never left out.
 6. Without `--by-guest`, the question asked is the most useful one, by the answers that are weighed. Its answer settles at least as much as the report says, and the guest isn't asked about those parcels again.

@@ -33,11 +33,23 @@ fn tidy(text: Str) -> Text {
   printf.replace_control_chars(spaced.words().list().join(" "))
 }
 
+// The capital of "i" is "I" in English and "İ" in Turkish, where "I" goes with "ı". So all four are
+// one letter. In small letters, "İ" has become an "i" with a dot among its accents.
+fn with_one_kind_of_i(small_letters: Str) -> Text {
+  var plain = "", is_on_i = false
+  for char in unicode.nfd(small_letters).replace("ı", "i").chars {
+    if unicode.category(char) != :nonspacing_mark { is_on_i = char == 'i' }
+    if not (is_on_i and char == '\u{307}') { plain.push_char(char) }
+  }
+
+  unicode.nfc(plain)
+}
+
 // Two texts have the same key if they differ only in capitals, extra spaces, invisible characters
 // or how an accent or an apostrophe was typed.
 pub fn key(text: Str) -> Text {
   visible = unicode.split_where(text, unicode.is_default_ignorable).join("")
-  unicode.name_key(tidy(visible)).replace("’", "'").replace("‘", "'")
+  with_one_kind_of_i(unicode.name_key(tidy(visible))).replace("’", "'").replace("‘", "'")
 }
 
 // Sorts them as if they had no capitals.

@@ -48,7 +48,10 @@ test "capitals never change a key, in any alphabet and however an accent is type
   for code in 0..0x20000 {
     letter = Char.of(u32(code)) else continue
     if unicode.upper("{letter}") == unicode.lower("{letter}") { continue }
-    for word in ["{letter}", "a{letter}", "{letter}\u{301}a"] {
+
+    // A Greek iota subscript becomes a letter in capitals, and would take the accent that follows.
+    accent = if unicode.nfd("{letter}").contains("\u{345}") { "" } else { "\u{301}" }
+    for word in ["{letter}", "a{letter}", "{letter}{accent}a"] {
       for form in in_each_case(word) + in_each_case(unicode.nfd(word)) {
         expect key(form) == key(word)
       }
