@@ -1044,3 +1044,81 @@ test "a Turkish name in capitals is the same guest" with scenarios {
   stdout = settled_report(["Yıldız and Ann: crib (row 2)", "İpek and Bob: pram (row 3)"])
   expect_report(parcels, "from\nYıldız; Ann\nİpek; Bob\n", "", stdout)
 }
+
+const three_groups_with_gran = "from\nGran; Ann\nGran; Bob\nGran; Cy\n"
+
+test "a guest who's in every choice is asked if that settles the most" with scenarios {
+  parcels = "gift,arrived\ncrib,2027-01-02\npram,2027-01-02\nswing,2027-01-02\n"
+  stdout = """
+    Thank-you list
+      Nobody yet.
+
+    Sender not certain
+      crib (row 2): Ann and Gran; or Bob and Gran; or Cy and Gran
+      pram (row 3): Ann and Gran; or Bob and Gran; or Cy and Gran
+      swing (row 4): Ann and Gran; or Bob and Gran; or Cy and Gran
+
+    Ask next
+      Gran: Which of these did you send, alone or with others?
+        crib (row 2)
+        pram (row 3)
+        swing (row 4)
+      Any answer that fits the lists adds at least 3 gifts to the thank-you list.
+      For a yes, put all of that parcel's senders in its "from" column.
+      If anyone in a group with the guest didn't share in it, put them in its "not from" column.
+      For each no, put Gran in that parcel's "not from" column.
+
+    """
+  expect_report(parcels, three_groups_with_gran, "", stdout)
+}
+
+test "a guest who's on the card is asked if that settles the most" with scenarios {
+  stdout = """
+    Thank-you list
+      Nobody yet.
+
+    Sender not certain
+      crib (row 2): Gran and Ann; or Gran and Bob; or Gran and Cy
+
+    May be lost
+      At least 2 of these 3 haven't come:
+        Ann and Gran (no details)
+        Bob and Gran (no details)
+        Cy and Gran (no details)
+
+    Ask next
+      Gran: Did you send this, alone or with others?
+        crib (row 2)
+      Any answer that fits the lists adds at least 1 gift to the thank-you list.
+      For a yes, put all of that parcel's senders in its "from" column.
+      If anyone in a group with the guest didn't share in it, put them in its "not from" column.
+      For a no, put Gran in its "not from" column.
+
+    """
+  expect_report("gift,arrived,from\ncrib,2027-01-02,Gran\n", three_groups_with_gran, "", stdout)
+}
+
+test "a guest who's in every choice wins a tie by being listed first" with scenarios {
+  stdout = """
+    Thank-you list
+      Nobody yet.
+
+    Sender not certain
+      stroller (row 2): Ann; or Ann and Bob
+
+    May be lost
+      At least 1 of these 2 hasn't come:
+        Ann (no details)
+        Ann and Bob (no details)
+
+    Ask next
+      Ann: Did you send this, alone or with others?
+        stroller (row 2)
+      Any answer that fits the lists adds at least 1 gift to the thank-you list.
+      For a yes, put all of that parcel's senders in its "from" column.
+      If anyone in a group with the guest didn't share in it, put them in its "not from" column.
+      For a no, put Ann in its "not from" column.
+
+    """
+  expect_report("gift,arrived\nstroller,2027-01-02\n", "from\nAnn\nAnn; Bob\n", "", stdout)
+}
