@@ -51,11 +51,11 @@ fn model_progress(lists: Lists) -> (Int, Int) {
   (thanked, -open_pairings)
 }
 
-// Returns the parcels that the guest sent in some best explanations, but not in all.
+// Returns the parcels that have a choice of senders, with the guest in at least one.
 fn model_doubts(lists: Lists, best: [List<Int?>], guest: Text) -> List<Int> {
   List.filled_by(lists.parcels.size, at => at).filter(at => {
     answers = model.answers(lists, best, at)
-    0 < answers.count(names => names.has(guest)) < answers.size
+    answers.size > 1 and answers.any(names => names.has(guest))
   })
 }
 
@@ -65,8 +65,9 @@ fn reply(lists: Lists, truth: [Int?], guest: Text, asked: [Int]) -> List<Parcel>
   companions = Set.of(theirs.flat_map(promise => copy promise.senders)).keys()
   var parcels = copy lists.parcels, noes = List<Int>()
   for at in asked {
-    if truth[at] is some(index) and lists.promises[index].senders.has(guest) {
-      for name in lists.promises[index].senders { parcels[at].card.push_unique(name) }
+    [senders] = model.answers(lists, [truth], at) else panic("one explanation gives one answer")
+    if senders.has(guest) {
+      for name in senders { parcels[at].card.push_unique(name) }
       parcels[at].not_from.append(companions.filter(name => not parcels[at].card.has(name)))
     } else {
       noes.push(at)
@@ -81,8 +82,7 @@ fn reply(lists: Lists, truth: [Int?], guest: Text, asked: [Int]) -> List<Parcel>
   parcels
 }
 
-test "matches a model that asks every guest, whatever really happened" (seed: u64) {
-  lists = model.any_shower(seed)
+fn model_question(lists: Lists) -> Question? {
   best = model.best_explanations(lists)
   truths = model.fullest_explanations(lists)
   var expected: Question? = none, to_beat = (-1, 0)
@@ -99,11 +99,17 @@ test "matches a model that asks every guest, whatever really happened" (seed: u6
     }
   }
 
-  expect question_for(lists) == expected
+  expected
+}
+
+test "matches a model that asks every guest, whatever really happened" (seed: u64) {
+  for lists in [model.any_shower(seed), model.crowded_shower(seed)] {
+    expect question_for(lists) == model_question(lists)
+  }
 }
 
 test "the gain is still met when there are too many answers to weigh" (seed: u64) {
-  lists = model.any_shower(seed)
+  lists = each(model.any_shower(seed), model.crowded_shower(seed))
   question = most_useful(lists, deduction.deduce(lists), max_answers: each(0, 3)) else return
   truths = model.fullest_explanations(lists)
   least = model_progress(lists).0 + question.least_gain
@@ -128,7 +134,7 @@ test "asking and asking again closes every parcel, and names nobody wrongly" (
   seed: u64,
   pick: u16,
 ) {
-  start = model.small_shower(seed)
+  start = each(model.small_shower(seed), model.crowded_shower(seed))
   best = model.best_explanations(start)
   truth = best[Int(pick) % best.size]
 

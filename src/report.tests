@@ -53,8 +53,9 @@ test "a true story of a real shower's size has its senders in the report" (seed:
 fn answered(lists: Lists, report: Report, asked: Asked, truth: [Int?]) -> List<Parcel> {
   var parcels = copy lists.parcels
   for at in asked.parcels {
-    if truth[at] is some(index) and lists.promises[index].senders.has(asked.guest) {
-      parcels[at] = report.with_yes(lists, parcels[at], asked.guest, lists.promises[index].senders)
+    [senders] = model.answers(lists, [truth], at) else panic("one explanation gives one answer")
+    if senders.has(asked.guest) {
+      parcels[at] = report.with_yes(lists, parcels[at], asked.guest, senders)
     }
   }
 
@@ -73,7 +74,7 @@ fn thanked_count(lists: Lists) -> Int {
 }
 
 test "any answer that fits the lists adds as many gifts as the report says" (seed: u64) {
-  lists = model.any_shower(seed)
+  lists = each(model.any_shower(seed), model.crowded_shower(seed))
   before = Report(write(lists, patience_on_the_20th))
   asked = before.question(lists.parcels) else return
   truths = model.fullest_explanations(lists)
@@ -85,7 +86,7 @@ test "any answer that fits the lists adds as many gifts as the report says" (see
 test "once an answer is written down, the guest is only beside the parcels that they owned" (
   seed: u64,
 ) {
-  lists = model.any_shower(seed)
+  lists = each(model.any_shower(seed), model.crowded_shower(seed))
   before = Report(write(lists, patience_on_the_20th))
   asked = before.question(lists.parcels) else return
   truths = model.fullest_explanations(lists)
@@ -94,6 +95,12 @@ test "once an answer is written down, the guest is only beside the parcels that 
     for at in asked.parcels {
       for names in report.entries(parcels[at])[0].choices {
         expect names.has(asked.guest) == parcels[at].card.has(asked.guest)
+      }
+
+      // Nor are they asked about those again.
+      expect report.thanks(parcels[at]) is not none or not parcels[at].card.has(asked.guest)
+      if report.question(parcels) is some(next) and next.guest == asked.guest {
+        expect not next.parcels.has(at)
       }
     }
   }
