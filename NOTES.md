@@ -23,8 +23,10 @@
 - A pairing is a parcel and the people who sent it. If Ann promised two books and two came, both are certainly hers, though nobody knows which is which.
 - A parcel is explained if it's paired with a promise. A promise pays for one parcel, so a gift that came in two boxes is listed as one parcel.
 - The names on a card are taken as given, and the rule on certainty is about every other name.
+- Without `--by-guest`, a guest can be asked about every parcel that has a choice of senders with them in at least one choice, even if they're in all of them or on the card. In a round, they're only asked about those that also have a choice without them.
+- Each answer is weighed as the report says to write it in. For an extra gift with the guest's card, the answer is a yes with just the card's names.
 - The most useful question is the one whose least helpful answer adds the most gifts to the thank-you list. A tie goes to the one that leaves the fewest pairings open, and then to the guest who's listed first.
-- If a guest could give some number of yeses in more than 5,000 ways, as with three among 33 parcels, only the yeses before that are weighed. The stated gain still holds, but such a guest may be passed over for one who settles less.
+- If a guest could give some number of yeses in more than 5,000 ways, as with three among 33 parcels, only the yeses before that are weighed. Extra gifts don't count among those yeses. The stated gain still holds, but such a guest may be passed over for one who settles less.
 - An answer fits the lists if it agrees with some way of explaining the most gifts, even one in which a guest's promise goes to some other parcel than the one with their card. Any other answer may settle less than the report says.
 - If a guest who's asked shares any promise with someone else, the line after "For a yes" says to put those who didn't share in the parcel under `not from`. A round has that line once. Without `--by-guest`, such a guest's noes are all written in, as are those of a guest with several promises.
 - A mailing week starts on the date that's written, and a parcel that arrived on that first day may be paired with it.

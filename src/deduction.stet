@@ -20,7 +20,7 @@ pub data Findings {
   verdicts: List<Verdict>,
 }
 
-fn card_names_everyone(parcel: Parcel, promise: Promise) -> Bool {
+pub fn card_names_everyone(parcel: Parcel, promise: Promise) -> Bool {
   promise.senders.all(name => parcel.card.has(name))
 }
 

@@ -15,7 +15,8 @@ pub data Question {
 // The parcel is from the senders of this promise.
 type Yes { parcel: Int, promise: Int }
 
-// With `has_noes`, the guest is ruled out of the other parcels that they were asked about.
+// With `has_noes`, the other parcels that the guest was asked about are none of their promises. One
+// that has their card is then an extra gift, which is written in as a yes with the card's names.
 type Answer { yeses: List<Yes>, has_noes: Bool }
 
 // A guest with many gifts has too many answers to weigh them all. Where more than this many have
@@ -182,17 +183,15 @@ fn Situation.answers_from(self, guest: Text, yeses: [Yes]) -> List<Answer> {
   answers
 }
 
-// Returns the parcels that the guest may or may not have sent.
-pub fn parcels_to_ask_about(lists: Lists, findings: Findings, guest: Text) -> List<Int> {
-  leeway = findings.leeway
+// Returns the open parcels that have the guest in a choice. Even if they're in all of its choices,
+// they can say who else sent it.
+fn parcels_to_ask_about(lists: Lists, findings: Findings, guest: Text) -> List<Int> {
   is_theirs = lists.promises.map(promise => promise.senders.has(guest))
   var parcels = List<Int>()
-  for at, parcel in lists.parcels {
-    if findings.verdicts[at] is not :open or parcel.card.has(guest) { continue }
-
-    their_count = leeway.possible[at].count(promise => is_theirs[promise])
-    is_sure = their_count == leeway.possible[at].size and not leeway.may_be_unexplained[at]
-    if their_count > 0 and not is_sure { parcels.push(at) }
+  for at, possible in findings.leeway.possible {
+    if findings.verdicts[at] is :open and possible.any(promise => is_theirs[promise]) {
+      parcels.push(at)
+    }
   }
 
   parcels
@@ -231,11 +230,12 @@ fn Situation.explanation_with(self, take options: List<List<Int>>, yeses: [Yes])
 fn Situation.progress_after(self, candidate: Candidate, answer: Answer) -> Progress? {
   promises = @lists.promises
   var parcels = copy @lists.parcels, options = copy @options
+  var extra_gifts = List<Int>()
   if answer.has_noes {
     is_theirs = promises.map(promise => promise.senders.has(candidate.guest))
     for at in candidate.parcels {
       if answer.yeses.any(yes => yes.parcel == at) { continue }
-      parcels[at].not_from.push(candidate.guest)
+      if parcels[at].card.has(candidate.guest) { extra_gifts.push(at) }
       options[at].retain(index => not is_theirs[index])
     }
   }
@@ -248,6 +248,13 @@ fn Situation.progress_after(self, candidate: Candidate, answer: Answer) -> Progr
   }
 
   explanation = try @explanation_with(options, answer.yeses)
+
+  // The list can't say that a gift is an extra, so it still fits a promise from the card's names.
+  for at in extra_gifts {
+    options[at] =
+      @options[at].filter(index => deduction.card_names_everyone(parcels[at], promises[index]))
+  }
+
   progress_of(deduction.weigh(parcels, promises, options, explanation))
 }
 

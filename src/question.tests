@@ -17,10 +17,21 @@ test "it asks the guest whose answer settles the most" {
     == Question { guest: "Cy", parcels: [2, 4], least_gain: 3 }
 }
 
-test "it doesn't ask a guest who's sure to have shared in the parcel" {
+test "it may ask a guest who's sure to have shared in the parcel" {
   promises = [promise_of("", ["Ann"]), promise_of("", ["Ann", "Bob"])]
   expect question_for(Lists([parcel_of("")], promises))
-    == Question { guest: "Bob", parcels: [0], least_gain: 1 }
+    == Question { guest: "Ann", parcels: [0], least_gain: 1 }
+}
+
+test "an extra gift with the guest's card is a yes, and is settled too" {
+  promises = [promise_of("", ["Ann", "Gran"])]
+  expect question_for(Lists(List.filled(3, parcel_of("", ["Gran"])), promises))
+    == Question { guest: "Ann", parcels: [0, 1, 2], least_gain: 3 }
+
+  // Only Gran can say that one of these came from neither group.
+  two_groups = promises[..] + [promise_of("", ["Bob", "Gran"])]
+  expect question_for(Lists(List.filled(3, parcel_of("", ["Gran"])), two_groups))
+    == Question { guest: "Gran", parcels: [0, 1, 2], least_gain: 3 }
 }
 
 test "it allows for a yes to a promise that a card has taken" {
@@ -33,7 +44,7 @@ test "it allows for a yes to a promise that a card has taken" {
   expect Situation(lists, findings, max_combinations)
     .yeses_to("Di", 2)
     .has(Yes { parcel: 2, promise: 0 })
-  expect question_for(lists) == Question { guest: "Di", parcels: [2], least_gain: 1 }
+  expect question_for(lists) == Question { guest: "Di", parcels: [0, 2], least_gain: 1 }
 }
 
 fn model_progress(lists: Lists) -> (Int, Int) {

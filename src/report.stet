@@ -142,7 +142,7 @@ fn question_lines(lists: Lists, asked: Question) -> List<Text> {
 
 fn round_lines(lists: Lists, findings: Findings, guests: [Text]) -> List<Text> {
   var lines = guests.flat_map(guest => {
-    asking_lines(lists, guest, question.parcels_to_ask_about(lists, findings, guest))
+    asking_lines(lists, guest, round.parcels_to_ask_about(lists, findings, guest))
   })
 
   lines.append(lines_for_a_yes(lists, guests))

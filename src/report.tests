@@ -99,9 +99,8 @@ test "once an answer is written down, the guest is only beside the parcels that 
 
       // Nor are they asked about those again.
       expect report.thanks(parcels[at]) is not none or not parcels[at].card.has(asked.guest)
-      if report.question(parcels) is some(next) and next.guest == asked.guest {
-        expect not next.parcels.has(at)
-      }
+      expect not report.round(parcels)
+        .any(((guest, again)) => guest == asked.guest and again.has(at))
     }
   }
 }

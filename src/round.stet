@@ -2,7 +2,7 @@
 //
 // A guest tells two choices for a parcel apart by being in one and not in the other.
 import bitset { BitSet }
-import ./deduction { hides_nothing }
+import ./deduction { Findings, hides_nothing }
 import ./explanations { disagree_on, is_best, is_explanation }
 import ./gifts { Lists }
 import ./matching { Leeway }
@@ -211,4 +211,20 @@ pub fn guests_to_ask(lists: Lists, leeway: Leeway) -> List<Text> {
   }
 
   asked
+}
+
+// Returns the parcels that the guest may or may not have sent.
+pub fn parcels_to_ask_about(lists: Lists, findings: Findings, guest: Text) -> List<Int> {
+  leeway = findings.leeway
+  is_theirs = lists.promises.map(promise => promise.senders.has(guest))
+  var parcels = List<Int>()
+  for at, parcel in lists.parcels {
+    if findings.verdicts[at] is not :open or parcel.card.has(guest) { continue }
+
+    their_count = leeway.possible[at].count(promise => is_theirs[promise])
+    is_sure = their_count == leeway.possible[at].size and not leeway.may_be_unexplained[at]
+    if their_count > 0 and not is_sure { parcels.push(at) }
+  }
+
+  parcels
 }

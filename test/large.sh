@@ -24,7 +24,7 @@ expect_lines 1 '^  Guest 1: Which of these'
 # One guest and one group made all of the promises.
 { rows from 150 Ann; rows '' 150 'Ann; Bob'; } > promises.csv
 "$PROGRAM" parcels.csv promises.csv --today 2027-01-07 > out 2> err
-expect_lines 1 '^  Bob: Which of these'
+expect_lines 1 '^  Ann: Which of these'
 
 # The first parcel fits one promise, and each later one is settled by those before it.
 rows gift,arrived 1000 'gift %d,%04d-01-02' > parcels.csv
