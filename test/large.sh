@@ -50,12 +50,43 @@ expect_lines 1 'adds at least 2 gifts'
 "$PROGRAM" parcels.csv promises.csv --today 2027-01-07 > out
 expect_lines 1 '^  Gran: Which of these'
 
-# Each of these takes about two seconds. The limit leaves room for a slow machine.
-run_by_guest() {
+# Takes a limit in seconds, and then any options. The limits leave room for a slow machine.
+run_within() {
+  limit=$1
+  shift
   start=$(date +%s)
-  "$PROGRAM" parcels.csv promises.csv --today 2027-01-07 --by-guest "$@" > out
-  [ $(($(date +%s) - start)) -le 30 ] || { echo "--by-guest took over 30 seconds"; exit 1; }
+  "$PROGRAM" parcels.csv promises.csv --today 2027-01-07 "$@" > out
+  [ $(($(date +%s) - start)) -le "$limit" ] || { echo "a run took over $limit seconds"; exit 1; }
 }
+
+# Each guest sent two gifts, and one hasn't come.
+rows gift,arrived 99 'gift %d,2027-01-02' > parcels.csv
+{ rows from 50 'Guest %d'; rows '' 50 'Guest %d'; } > promises.csv
+run_within 4
+expect_lines 1 '^  Guest 1: Which of these'
+expect_lines 1 'adds at least 1 gift '
+
+# One of the two is a book.
+{ rows gift,arrived,category 50 'gift %d,2027-01-02,book'; rows '' 49 'toy %d,2027-01-02,toy'; } \
+  > parcels.csv
+{ rows from,category 50 'Guest %d,book'; rows '' 50 'Guest %d'; } > promises.csv
+run_within 4
+expect_lines 1 '^  Guest 1: Which of these'
+expect_lines 1 'adds at least 1 gift '
+
+# Three shops each have their own 50 guests, and one gift that hasn't come.
+echo gift,arrived,shop > parcels.csv
+echo from,shop > promises.csv
+for shop in Etsy Amazon Target; do
+  rows '' 99 "gift %d,2027-01-02,$shop" >> parcels.csv
+  { rows '' 50 "$shop guest %d,$shop"; rows '' 50 "$shop guest %d,$shop"; } >> promises.csv
+done
+run_within 20
+expect_lines 1 '^  Etsy guest 1: Which of these'
+expect_lines 1 'adds at least 1 gift '
+
+# Each of these takes about two seconds.
+run_by_guest() { run_within 30 --by-guest "$@"; }
 
 # With no clues, a round has every guest but the last in sorted order.
 rows gift,arrived 1000 'gift %d,2027-01-02' > parcels.csv
