@@ -85,6 +85,47 @@ run_within 20
 expect_lines 1 '^  Etsy guest 1: Which of these'
 expect_lines 1 'adds at least 1 gift '
 
+# Writes a shower from its number of promises, of gifts from each guest and of missing gifts, a kind
+# of clue, and anyone who shared in every gift. The clues are scattered by remainders.
+write_shower() {
+  echo "$1 promises, $2 each, $3 missing, clue: $4, shared with: ${5:-nobody}"
+  awk -v count="$1" -v each="$2" -v missing="$3" -v clue="$4" -v partner="${5:-}" 'BEGIN {
+    guests = count / each
+    split("book toy clothes gear bath feeding nursery", kinds)
+    print "from,category,mailed" > "promises.csv"
+    print "gift,arrived,category,not from" > "parcels.csv"
+    for (i = 0; i < count; i++) {
+      category = clue == "category" && i % 3 == 0 ? kinds[1 + i % 7] : ""
+      mailed = clue == "date" ? "2026-12-" 10 + i % 11 : ""
+      print "Guest " i % guests ";" partner "," category "," mailed > "promises.csv"
+      if (i < missing) continue
+
+      category = clue == "category" ? kinds[1 + i % 7] : ""
+      arrived = clue == "date" ? "2026-12-" 10 + i % 11 + i % 10 : "2027-01-02"
+      noes = clue == "noes" ? "Guest " (i + 1) % guests ";Guest " (i * i + 2) % guests : ""
+      print "gift " i "," arrived "," category "," noes > "parcels.csv"
+    }
+  }'
+}
+
+# Guests who tie don't slow the question down, however many gifts they sent.
+for missing in 0 1 2; do
+  for clue in none category date noes; do
+    for each in 1 2 3 4; do
+      write_shower 96 $each $missing $clue
+      run_within 4
+      expect_lines 1 ': Which of these'
+    done
+  done
+done
+
+# Nor does a guest who could name any parcel with any of 300 groups.
+for clue in none category date; do
+  write_shower 300 1 1 $clue Gran
+  run_within 20
+  expect_lines 1 ': Which of these'
+done
+
 # Each of these takes about two seconds.
 run_by_guest() { run_within 30 --by-guest "$@"; }
 
