@@ -31,6 +31,7 @@ type Situation {
   findings: read Findings,
   options: List<List<Int>>,
   credible: List<List<Int>>,  // For each parcel, the promises that a guest could say it is.
+  previous_twin: List<Int?>,  // For each parcel, the last earlier one that no clue tells from it.
   max_answers: Int,
 }
 
@@ -66,6 +67,34 @@ fn progress_of(findings: Findings) -> Progress {
   (thanked, -open_pairings)
 }
 
+fn guests_on_card(lists: Lists, at: Int) -> List<Text> {
+  lists.parcels[at].card.filter(name => lists.guests.has(name)).sorted()
+}
+
+// Two parcels are twins if they fit the same promises, and have the same guests on their cards.
+fn previous_twins(lists: Lists, options: [List<Int>]) -> List<Int?> {
+  claim every at, previous in result {
+    if previous is some(twin) {
+      0 <= twin < at
+        and options[twin] == options[at]
+        and guests_on_card(lists, twin) == guests_on_card(lists, at)
+    }
+  }
+
+  var latest = Map<(List<Int>, List<Text>), Int>(), previous = List<Int?>()
+  for at in 0..lists.parcels.size {
+    invariant every key, twin in latest {
+      0 <= twin < at and key == (options[twin], guests_on_card(lists, twin))
+    }
+
+    clues = (copy options[at], guests_on_card(lists, at))
+    previous.push(latest.get(clues))
+    latest[clues] = at
+  }
+
+  previous
+}
+
 // A card only takes a promise ahead of another parcel until a guest says that one is theirs too. So
 // an answer may be any pairing that explains as many gifts, and not just one that's in the report.
 fn Situation.new(lists: Lists, findings: Findings, max_answers: Int) -> Situation {
@@ -76,7 +105,8 @@ fn Situation.new(lists: Lists, findings: Findings, max_answers: Int) -> Situatio
   }
 
   credible = puzzle.leeway(puzzle.best_matching(findings.explanation)).possible
-  Situation { lists, findings, options: puzzle.options, credible, max_answers }
+  previous_twin = previous_twins(lists, puzzle.options)
+  Situation { lists, findings, options: puzzle.options, credible, previous_twin, max_answers }
 }
 
 spec fn Situation.senders_of(self, promise: Int) -> [Text] {
@@ -177,10 +207,42 @@ fn Situation.answers_from(self, guest: Text, yeses: [Yes]) -> List<Answer> {
   }
 
   answers.append(longest.map(each => Answer { yeses: each, has_noes }))
-
-  // This tends to be the least helpful answer, so it goes where it will be tried first.
   answers.push(Answer { yeses: [], has_noes: true })
   answers
+}
+
+spec fn Situation.has_previous_twin(self, at: Int) -> Bool {
+  @previous_twin.get(at) is some(some(_))
+}
+
+// Swapping two twins doesn't change what an answer settles, so it's enough to weigh the answers
+// whose yeses are for the earliest.
+fn Situation.skips_no_twin(self, answer: Answer) -> Bool {
+  answer.yeses.all(yes => {
+    twin = @previous_twin[yes.parcel] else return true
+    answer.yeses.any(each => each.parcel == twin)
+  })
+}
+
+// One poor answer puts a guest out of the running, so the likeliest go last, where they're tried
+// first. Those tend to be about the parcels with the fewest choices, or with the most. Fewer yeses
+// help less, but may not fit the lists at all, so answers of each length take turns.
+fn Situation.in_order_to_try(self, answers: [Answer]) -> List<Answer> {
+  claim every answer in answers { result.has(answer) }
+
+  possible = @findings.leeway.possible
+  by_choices = answers.sorted_by(each => each.yeses.sum(yes => possible[yes.parcel].size))
+  var totals = Map<Int, Int>(), counts = Map<Int, Int>(), turns = List<(Int, Answer)>()
+  for answer in answers { totals.increment(answer.yeses.size) }
+  for done, answer in by_choices {
+    invariant turns.size == done and every at in 0..done { turns[at].1 == by_choices[at] }
+
+    length = answer.yeses.size
+    counts.increment(length)
+    turns.push((min(counts[length] - 1, totals[length] - counts[length]), answer))
+  }
+
+  turns.sorted_by(turn => turn.0).reversed().map(turn => copy turn.1)
 }
 
 // Returns the open parcels that have the guest in a choice. Even if they're in all of its choices,
@@ -199,10 +261,13 @@ fn parcels_to_ask_about(lists: Lists, findings: Findings, guest: Text) -> List<I
 
 // Returns none if there's nothing to ask the guest about.
 fn Situation.candidate(self, guest: Text) -> Candidate? {
-  // No yes is overlooked.
+  // No yes is overlooked, though one for a twin is weighed as that of the earliest.
   claim if result is some(candidate) {
     candidate.guest == guest
-      and has_short_answers(candidate.answers, candidate.yeses)
+      and has_short_answers(
+        candidate.answers,
+        candidate.yeses.filter(yes => not @has_previous_twin(yes.parcel)),
+      )
       and every at in candidate.parcels { @has_each_yes(candidate.yeses, guest, at) }
   }
 
@@ -211,7 +276,8 @@ fn Situation.candidate(self, guest: Text) -> Candidate? {
 
   var yeses = List<Yes>()
   for at in parcels { yeses.append(@yeses_to(guest, at)) }
-  Candidate { guest, parcels, yeses: proof_only(yeses), answers: @answers_from(guest, yeses) }
+  answers = @answers_from(guest, yeses).filter(answer => @skips_no_twin(answer))
+  Candidate { guest, parcels, yeses: proof_only(yeses), answers: @in_order_to_try(answers) }
 }
 
 // Returns a way to explain as many gifts as before, in which each yes has one of its options.

@@ -36,7 +36,7 @@ expect_lines 1000 '^  Guest \([0-9]*\): gift \1 (row [0-9]*), deduced$'
 awk 'BEGIN { for (i = 0; i < 1000; i++) print "gift " i ",2027-01-02,kind " int(i / 2) }' > ties
 { echo gift,arrived,category; cat ties; } > parcels.csv
 { echo from,notes,category; sed 's/^gift/Guest/' ties; } > promises.csv
-"$PROGRAM" parcels.csv promises.csv --today 2027-01-07 > out
+"$PROGRAM" parcels.csv promises.csv --today 2027-01-07 > out 2> err
 expect_lines 1000 '^  gift [0-9]* (row [0-9]*): Guest [0-9]*; or Guest [0-9]*$'
 
 # Each guest sent two gifts, and could name any two parcels.
