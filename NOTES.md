@@ -1,7 +1,7 @@
 # Notes
 
 ## Open questions about the spec
-- Should `--slack` let a parcel arrive before a promise's first mailing day? Say that Ann said 14 December, and her rattle was postmarked the 11th and came on the 13th. The ticket makes that postmark good with `--slack 3`, but SPEC.md says that no parcel is paired with a promise mailed after it arrived. That rule is kept, so the two aren't paired until the host corrects Ann's date.
+None.
 
 ## Rules that must always hold
 1. Nobody is named as a certain sender on a guess: ruling out that pairing has to leave fewer gifts explained.
