@@ -1,7 +1,7 @@
 # Notes
 
 ## Open questions about the spec
-None.
+- Should a name in capitals without its accents be the same guest? Greek leaves them off, as in "ΝΙΚΟΣ" for "Νίκος", and French often does. Nobody is to be thanked twice because of capitals, but a missing accent is only to get a warning, which changes no report. For now those are two people, with the warning.
 
 ## Rules that must always hold
 1. Nobody is named as a certain sender on a guess: ruling out that pairing has to leave fewer gifts explained.
