@@ -1,17 +1,43 @@
 // These tests run the real main on a simulated machine.
+import time { Date }
 import server/scenarios { CommandResult, run_command, start_command, write_file }
 import ./gifts { Parcel, Promise }
 import ./model
 import ./printed { Entry, Expected, Missing, Report }
 import ./samples { january }
-import ./written
+import ./written { Files }
 
-fn with_lists(parcels: Str, promises: Str, scene: fn()) {
-  files = [("parcels.csv", parcels.bytes), ("promises.csv", promises.bytes)]
-  scenarios.run(main, autostart: false, files: files, scene)
+with scenarios
+
+// Runs the command on the two lists. If `today` is none, it goes by the machine's clock.
+fn run_on(lists: Files, options: Str = "", today: Date? = january(7)) -> CommandResult {
+  files = [("parcels.csv", lists.parcels.bytes), ("promises.csv", lists.promises.bytes)]
+  date = if today is some(day) { "--today {day}" } else { "" }
+  var result = CommandResult {}
+  scenarios.run(main, autostart: false, files: files, () => {
+    result = run_command("parcels.csv promises.csv {date} {options}")
+  })
+
+  result
 }
 
-fn run_on_lists() -> CommandResult { run_command("parcels.csv promises.csv --today 2027-01-20") }
+// Writes a drawn shower into its two files, and reads the report that the command prints for them.
+fn report_on(shower: Lists, seed: u64, options: Str = "", today: Date = january(20)) -> Report {
+  slack = if shower.slack == 0 { "" } else { "--slack {shower.slack}" }
+  result = run_on(written.files(shower, seed), "{options} {slack}", today)
+  expect result.exit_code == 0
+  Report(result.stdout)
+}
+
+// Each run of a test draws several showers.
+fn for_some_seeds(seed: u64, try_one: fn(u64)) {
+  for step in 0..4 { try_one(seed +% u64(step)) }
+}
+
+// The report when every parcel is thanked and nothing is missing.
+fn settled_report(thanks: [Text]) -> Text {
+  "Thank-you list\n  {thanks.join("\n  ")}\n\nAsk next\n  Nothing for now.\n"
+}
 
 const sample_parcels = """
   gift,arrived,category,from
@@ -38,7 +64,11 @@ const sample_promises = """
   Jo,nursery
   """
 
-test "it prints the whole report" with scenarios {
+fn sample_files() -> List<(Str, [u8])> {
+  [("parcels.csv", sample_parcels.bytes), ("promises.csv", sample_promises.bytes)]
+}
+
+test "it prints the whole report" {
   expected = """
     Thank-you list
       Gran: quilt (row 2)
@@ -70,68 +100,69 @@ test "it prints the whole report" with scenarios {
       For none of them, put Flo in the "not from" column of each.
 
     """
-  with_lists(sample_parcels, sample_promises, () => {
-    expect run_on_lists() == CommandResult { stdout: expected }
-  })
+  expect run_on(Files { parcels: sample_parcels, promises: sample_promises }, today: january(20))
+    == CommandResult { stdout: expected }
 }
 
-fn next_question(parcels: Str, promises: Str) -> Text {
-  write_file("parcels.csv", "gift,arrived,category,not from\n{parcels}")
-  write_file("promises.csv", "from,category,mailed\n{promises}")
-  (_, question) = run_on_lists().stdout.cut_text("Ask next\n")
-  question else panic("a report ends with a question")
+test "it asks about an open parcel before a lost gift" {
+  lists = Files { parcels: "gift,arrived\nbib,2027-01-02", promises: "from\nAnn\nBob" }
+  expect run_on(lists).stdout
+    .contains("\nAsk next\n  Ann: Did you send this, alone or with others?\n    bib (row 2)\n")
 }
 
-test "it asks about open parcels, then lost gifts, then unknown senders" with scenarios {
-  with_lists("", "", () => {
-    expect next_question("bib,2027-01-02", "Ann\nBob")
-      .starts_with("  Ann: Did you send this, alone or with others?\n    bib (row 2)\n")
-    expect next_question("bib,2027-01-02,,Ann", "Ann\nBob")
-      == "  Ann (no details): Was it mailed, and is there a tracking number?\n"
-    expect next_question("bib,2027-01-02", "Ann,,2027-01-19")
-      == "  Everyone: Who sent bib (row 2)?\n"
-    expect next_question("bib,2027-01-02", "Ann") == "  Nothing for now.\n"
-    expect next_question("", "") == "  Nothing for now.\n"
-  })
+test "with no parcel open, it asks about lost gifts, then unknown senders" {
+  about_anns_gift = "Ann (no details): Was it mailed, and is there a tracking number?"
+  (parcel, promise, question) = each(
+    ("bib,2027-01-02,,Ann", "Ann\nBob", about_anns_gift),
+    ("bib,2027-01-02", "Ann,,2027-01-19", "Everyone: Who sent bib (row 2)?"),
+    ("bib,2027-01-02", "Ann", "Nothing for now."),
+    ("", "", "Nothing for now."),
+  )
+  lists = Files {
+    parcels: "gift,arrived,category,not from\n{parcel}",
+    promises: "from,category,mailed\n{promise}",
+  }
+
+  expect run_on(lists, today: january(20)).stdout.ends_with("\nAsk next\n  {question}\n")
 }
 
-test "--wait sets how long the mail may take, and today is the clock's by default" with scenarios {
-  with_lists("gift,arrived", "from,mailed\nAnn,1969-12-01\nBob,9000-01-01", () => {
-    lost = "May be lost\n  Ann (mailing 1969-12-01)\n\nToo soon to worry\n  Bob"
-    expect run_command("parcels.csv promises.csv").stdout.contains(lost)
-    expect not run_command("parcels.csv promises.csv --wait 99999").stdout.contains("May be lost")
-    expect run_command("parcels.csv promises.csv --wait -1").exit_code == 2
-  })
+test "--wait sets how long the mail may take, and today is the clock's by default" {
+  lists = Files { parcels: "gift,arrived", promises: "from,mailed\nAnn,1969-12-01\nBob,9000-01-01" }
+  lost = "May be lost\n  Ann (mailing 1969-12-01)\n\nToo soon to worry\n  Bob"
+  expect run_on(lists, today: none).stdout.contains(lost)
+  expect not run_on(lists, "--wait 99999", today: none).stdout.contains("May be lost")
+  expect run_on(lists, "--wait -1", today: none).exit_code == 2
 }
 
-test "a warning goes to standard error, and doesn't stop the report" with scenarios {
-  with_lists("gift,arrived,shop\nbib,2027-01-02,Targt", "from,shop\nAnn,Target", () => {
-    result = run_on_lists()
-    expect result.exit_code == 0 and result.stdout.contains("May be lost\n  Ann (from Target)\n")
-    expect result.stderr
-      == "who-sent: warning: \"Targt\" among the parcels isn't the same as \"Target\" among the promises\n"
-  })
+test "a warning goes to standard error, and doesn't stop the report" {
+  parcels = "gift,arrived,shop\nbib,2027-01-02,Targt"
+  result = run_on(Files { parcels, promises: "from,shop\nAnn,Target" })
+  expect result.exit_code == 0 and result.stdout.contains("May be lost\n  Ann (from Target)\n")
+  expect result.stderr == near_miss_warning("Targt", "Target")
 }
 
-test "a mistake in a list exits with 1, and a list that can't be read with 2" with scenarios {
-  with_lists("gift,arrived\nbib,Friday", sample_promises, () => {
-    expect run_on_lists() == CommandResult {
+test "a mistake in a list exits with 1" {
+  expect run_on(Files { parcels: "gift,arrived\nbib,Friday", promises: sample_promises })
+    == CommandResult {
       exit_code: 1,
       stderr: "who-sent: parcels.csv, row 2: \"Friday\" isn't a date like 2027-01-04\n",
     }
+}
 
+test "a list that's missing or can't be read exits with 2" {
+  scenarios.run(main, autostart: false, files: sample_files(), () => {
     expect run_command("x promises.csv")
       == CommandResult { exit_code: 2, stderr: "who-sent: x: no such file or folder\n" }
+    expect run_command("parcels.csv").exit_code == 2
 
     latin_1: List<u8> = [0xe9]
     write_file("promises.csv", latin_1)
-    expect run_on_lists().exit_code == 2
-    expect run_command("parcels.csv").exit_code == 2
+    expect run_command("parcels.csv promises.csv").exit_code == 2
   })
 }
 
-test "a report that can't be written exits with 3" with scenarios {
-  with_lists(sample_parcels, sample_promises, () => {
+test "a report that can't be written exits with 3" {
+  scenarios.run(main, autostart: false, files: sample_files(), () => {
     command = start_command("parcels.csv promises.csv")
     command.close_output()
     expect command.wait_for_exit(1s) == 3
@@ -143,14 +174,14 @@ test "a damaged list gives a report or a message" (
   position: u16,
   new_byte: u8?,
   is_in_parcels: Bool,
-) with scenarios {
+) {
   var damaged = copy (if is_in_parcels { sample_parcels } else { sample_promises }).bytes
   at = Int(position) % damaged.size
   if new_byte is some(byte) { damaged[at] = byte } else { damaged.truncate(at) }
 
-  with_lists(sample_parcels, sample_promises, () => {
+  scenarios.run(main, autostart: false, files: sample_files(), () => {
     write_file(if is_in_parcels { "parcels.csv" } else { "promises.csv" }, damaged)
-    result = run_on_lists()
+    result = run_command("parcels.csv promises.csv --today 2027-01-20")
     if damaged.utf8() is none {
       expect result.exit_code == 2
     } else if result.exit_code == 0 {
@@ -161,28 +192,9 @@ test "a damaged list gives a report or a message" (
   })
 }
 
-fn run_on_files(files: written.Files, options: Str = "--today 2027-01-20") -> CommandResult {
-  write_file("parcels.csv", files.parcels)
-  write_file("promises.csv", files.promises)
-  run_command("parcels.csv promises.csv {options}")
-}
-
-// Writes the shower's two files, runs the command on them and reads what it prints.
-fn report_on(shower: Lists, seed: u64, options: Str = "--today 2027-01-20") -> Report {
-  slack = if shower.slack == 0 { "" } else { " --slack {shower.slack}" }
-  result = run_on_files(written.files(shower, seed), "{options}{slack}")
-  expect result.exit_code == 0
-  Report(result.stdout)
-}
-
-// Starting the machine costs more than a run does, so each test draws several showers.
-fn for_some_seeds(seed: u64, try_one: fn(u64)) {
-  with_lists("", "", () => for step in 0..4 { try_one(seed +% u64(step)) })
-}
-
 test "a name that's not on the card is only thanked if ruling it out explains fewer gifts" (
   start: u64,
-) with scenarios {
+) {
   for_some_seeds(start, seed => {
     shower = model.any_shower(seed)
     report = report_on(shower, seed)
@@ -198,8 +210,7 @@ test "a name that's not on the card is only thanked if ruling it out explains fe
   })
 }
 
-test "nobody is printed beside a parcel that came before they mailed theirs" (start: u64)
-    with scenarios {
+test "nobody is printed beside a parcel that came before they mailed theirs" (start: u64) {
   for_some_seeds(start, seed => {
     shower = model.any_shower(seed)
     report = report_on(shower, seed)
@@ -216,7 +227,7 @@ test "nobody is printed beside a parcel that came before they mailed theirs" (st
   })
 }
 
-test "the thanks for a gift name everyone who shared in it once" (start: u64) with scenarios {
+test "the thanks for a gift name everyone who shared in it once" (start: u64) {
   for_some_seeds(start, seed => {
     shower = model.any_shower(seed)
     report = report_on(shower, seed)
@@ -233,8 +244,7 @@ test "the thanks for a gift name everyone who shared in it once" (start: u64) wi
 }
 
 // This knows what happened, so it doesn't rest on the model's idea of what fits.
-test "if the lists are true, the real senders are always thanked or offered" (start: u64)
-    with scenarios {
+test "if the lists are true, the real senders are always thanked or offered" (start: u64) {
   for_some_seeds(start, seed => {
     story = model.true_story(seed)
     report = report_on(story.lists, seed)
@@ -245,8 +255,9 @@ test "if the lists are true, the real senders are always thanked or offered" (st
   })
 }
 
-test "each parcel has one line, with every possible sender, and a deduced one says so" (start: u64)
-    with scenarios {
+test "each parcel has one line, with every possible sender, and a deduced one says so" (
+  start: u64,
+) {
   for_some_seeds(start, seed => {
     shower = model.any_shower(seed)
     report = report_on(shower, seed)
@@ -271,13 +282,13 @@ fn as_printed(promise: Promise) -> Expected {
   )
 }
 
-test "each gift that may not have come is under the right heading" (start: u64) with scenarios {
+test "each gift that may not have come is under the right heading" (start: u64) {
   for_some_seeds(start, seed => {
     shower = model.any_shower(seed)
     last_arrival = shower.parcels.map(parcel => Int(parcel.arrived.day)).max() else 1
     today = max(5 + Int(seed % 23), last_arrival)
     wait = Int(seed % 11)
-    report = report_on(shower, seed, "--today {january(today)} --wait {wait}")
+    report = report_on(shower, seed, "--wait {wait}", january(today))
 
     best = model.best_explanations(shower)
     var lost = List<Missing>(), too_soon = List<Missing>()
@@ -295,30 +306,19 @@ test "each gift that may not have come is under the right heading" (start: u64) 
   })
 }
 
-test "a guest with several gifts is asked first if that settles more" with scenarios {
-  with_lists("", "", () => {
-    asked = next_question("bib,2027-01-02\n".repeat(5), "Bob\nCy\nAnn\nAnn\nAnn")
-    expect asked.starts_with("  Ann: ") and asked.contains("adds at least 3 gifts")
-  })
+test "a guest with several gifts is asked first if that settles more" {
+  parcels = "gift,arrived\n{"bib,2027-01-02\n".repeat(5)}"
+  report = run_on(Files { parcels, promises: "from\nBob\nCy\nAnn\nAnn\nAnn" }).stdout
+  expect report.contains("\nAsk next\n  Ann: ") and report.contains("adds at least 3 gifts")
 }
 
-test "a guest with several gifts has each no written down, beside a yes" with scenarios {
-  with_lists("", "", () => {
-    asked = next_question("bib,2027-01-02\nhat,2027-01-02", "Ann\nAnn\nBob\nBob")
-    expect asked.ends_with("  For each no, put Ann in that parcel's \"not from\" column.\n")
-  })
+test "a guest with several gifts has each no written down, beside a yes" {
+  parcels = "gift,arrived\nbib,2027-01-02\nhat,2027-01-02"
+  report = run_on(Files { parcels, promises: "from\nAnn\nAnn\nBob\nBob" }).stdout
+  expect report.ends_with("  For each no, put Ann in that parcel's \"not from\" column.\n")
 }
 
-fn run_on_the_7th(parcels: Str, promises: Str) -> CommandResult {
-  run_on_files(written.Files { parcels, promises }, "--today 2027-01-07")
-}
-
-// The report when every parcel is thanked and nothing is missing.
-fn settled_report(thanks: [Text]) -> Text {
-  "Thank-you list\n  {thanks.join("\n  ")}\n\nAsk next\n  Nothing for now.\n"
-}
-
-test "a way of saying that there's no card isn't thanked" with scenarios {
+test "a way of saying that there's no card isn't thanked" {
   parcels = """
     gift,arrived,category,from
     rattle,2026-12-20,toy,no note
@@ -333,12 +333,10 @@ test "a way of saying that there's no card isn't thanked" with scenarios {
     "Cy: bib (row 4), deduced",
     "Di: towel (row 5)",
   ])
-  with_lists("", "", () => {
-    expect run_on_the_7th(parcels, promises) == CommandResult { stdout }
-  })
+  expect run_on(Files { parcels, promises }) == CommandResult { stdout }
 }
 
-test "a shop that isn't known rules nobody out" with scenarios {
+test "a shop that isn't known rules nobody out" {
   parcels = "gift,arrived,category,shop\nrattle,2026-12-20,toy,Etsy\n"
   promises = "from,category,shop\nAnn,toy,??\nBob,toy,\n"
   stdout = """
@@ -361,29 +359,26 @@ test "a shop that isn't known rules nobody out" with scenarios {
       For a no, put Ann in its "not from" column.
 
     """
-  with_lists("", "", () => {
-    expect run_on_the_7th(parcels, promises) == CommandResult { stdout }
-  })
+  expect run_on(Files { parcels, promises }) == CommandResult { stdout }
 }
 
-test "a row of blanks is skipped, as an empty one is" with scenarios {
-  with_lists("", "", () => {
-    expect run_on_the_7th("gift,arrived\n,?\nbib,2027-01-02", "from,shop\n-,-\nAnn")
-      == CommandResult { stdout: settled_report(["Ann: bib (row 3), deduced"]) }
-  })
+test "a row of blanks is skipped, as an empty one is" {
+  expect run_on(Files {
+    parcels: "gift,arrived\n,?\nbib,2027-01-02",
+    promises: "from,shop\n-,-\nAnn",
+  }) == CommandResult { stdout: settled_report(["Ann: bib (row 3), deduced"]) }
 }
 
-test "a cell that counts as blank gives the same report as an empty one" (start: u64)
-    with scenarios {
+test "a cell that counts as blank gives the same report as an empty one" (start: u64) {
   for_some_seeds(start, seed => {
     shower = model.any_shower(seed)
-    plain = run_on_files(written.files(shower, seed, leaves_blanks_empty: true))
+    plain = run_on(written.files(shower, seed, leaves_blanks_empty: true), today: january(20))
     expect plain.exit_code == 0
-    expect run_on_files(written.files(shower, seed)) == plain
+    expect run_on(written.files(shower, seed), today: january(20)) == plain
   })
 }
 
-test "guests with a no under group aren't joined" with scenarios {
+test "guests with a no under group aren't joined" {
   parcels = """
     gift,arrived,category
     rattle,2026-12-20,toy
@@ -408,47 +403,41 @@ test "guests with a no under group aren't joined" with scenarios {
     "Ed: bib (row 5), deduced",
     "Flo: towel (row 6), deduced",
   ])
-  with_lists("", "", () => {
-    expect run_on_the_7th(parcels, promises) == CommandResult { stdout }
-  })
+  expect run_on(Files { parcels, promises }) == CommandResult { stdout }
 }
 
-test "a yes under group is a mistake" with scenarios {
+test "a yes under group is a mistake" {
   promises = "from,group\nAnn; Bob,Yes\nCy; Di,yes\n"
-  with_lists("", "", () => {
-    expect run_on_the_7th("gift,arrived\nstroller,2026-12-20\n", promises) == CommandResult {
+  expect run_on(Files { parcels: "gift,arrived\nstroller,2026-12-20\n", promises })
+    == CommandResult {
       exit_code: 1,
       stderr: "who-sent: promises.csv, row 2: a group needs a name of its own, not \"Yes\"\n",
     }
-  })
 }
 
-test "an arrival in the wrong year is a mistake" with scenarios {
+test "an arrival in the wrong year is a mistake" {
   parcels = "gift,arrived,category\nrattle,2027-12-20,toy\n"
   promises = "from,category,mailed\nAnn,toy,week of 2027-01-11\n"
-  with_lists("", "", () => {
-    expect run_on_the_7th(parcels, promises) == CommandResult {
-      exit_code: 1,
-      stderr: "who-sent: parcels.csv, row 2: the arrival on 2027-12-20 is after today, 2027-01-07\n",
-    }
-  })
+  expect run_on(Files { parcels, promises }) == CommandResult {
+    exit_code: 1,
+    stderr: "who-sent: parcels.csv, row 2: the arrival on 2027-12-20 is after today, 2027-01-07\n",
+  }
 }
 
-test "by the computer's date too, a parcel may arrive today but not tomorrow" with scenarios {
+test "by the computer's date too, a parcel may arrive today but not tomorrow" {
   // The simulated clock starts on 2027-03-01.
-  with_lists("gift,arrived\nbib,2027-03-01\nhat,2027-03-02", "from\nAnn", () => {
-    expect run_command("parcels.csv promises.csv") == CommandResult {
-      exit_code: 1,
-      stderr: "who-sent: parcels.csv, row 3: the arrival on 2027-03-02 is after today, 2027-03-01\n",
-    }
-  })
+  parcels = "gift,arrived\nbib,2027-03-01\nhat,2027-03-02"
+  expect run_on(Files { parcels, promises: "from\nAnn" }, today: none) == CommandResult {
+    exit_code: 1,
+    stderr: "who-sent: parcels.csv, row 3: the arrival on 2027-03-02 is after today, 2027-03-01\n",
+  }
 }
 
-test "a list is refused just if a parcel arrived after today" (start: u64) with scenarios {
+test "a list is refused just if a parcel arrived after today" (start: u64) {
   for_some_seeds(start, seed => {
     shower = model.any_shower(seed)
     today = january(5 + Int(seed % 7))
-    result = run_on_files(written.files(shower, seed), "--today {today}")
+    result = run_on(written.files(shower, seed), today: today)
     if shower.parcels.first_where(parcel => parcel.arrived > today) is some(late) {
       expect result.exit_code == 1 and result.stdout == ""
       expect result.stderr.starts_with("who-sent: parcels.csv, row {late.row}: ")
@@ -459,7 +448,7 @@ test "a list is refused just if a parcel arrived after today" (start: u64) with 
   })
 }
 
-test "a guest is thanked once, with the host's apostrophe" with scenarios {
+test "a guest is thanked once, with the host's apostrophe" {
   parcels = "gift,arrived,from\nstroller,2027-01-07,O’Neil; Bob\n"
   promises = "from,mailed\nO'Neil; Bob,\nAnn,week of 2027-01-11\n"
   stdout = """
@@ -473,48 +462,41 @@ test "a guest is thanked once, with the host's apostrophe" with scenarios {
       Nothing for now.
 
     """
-  with_lists("", "", () => {
-    expect run_on_the_7th(parcels, promises) == CommandResult { stdout }
-  })
+  expect run_on(Files { parcels, promises }) == CommandResult { stdout }
 }
 
-test "two senders of a gift who may be one guest get a warning" with scenarios {
+test "two senders of a gift who may be one guest get a warning" {
   parcels = "gift,arrived,category\nstroller,2026-12-20,gear\n"
   promises = "from,category,group\nRosa; Bob,gear,stroller\nAunt Rosa,,stroller\n"
   warning = `"Aunt Rosa" and "Rosa" share in a gift. If that's one guest, use one name`
-  with_lists("", "", () => {
-    expect run_on_the_7th(parcels, promises) == CommandResult {
-      stdout: settled_report(["Aunt Rosa, Bob and Rosa: stroller (row 2), deduced"]),
-      stderr: "who-sent: warning: {warning}\n",
-    }
-  })
+  expect run_on(Files { parcels, promises }) == CommandResult {
+    stdout: settled_report(["Aunt Rosa, Bob and Rosa: stroller (row 2), deduced"]),
+    stderr: "who-sent: warning: {warning}\n",
+  }
 }
 
-test "two groups that may be one get a warning" with scenarios {
+test "two groups that may be one get a warning" {
   parcels = "gift,arrived,category\nstroller,2026-12-20,gear\nhat,2026-12-20,clothes\n"
   promises = "from,category,group\nAnn,gear,stroller\nBob,,stroller\nCy,,stroler\nDi,,stroler\n"
   warning = `"stroller" and "stroler" are two groups. If that's one gift, use one name`
-  with_lists("", "", () => {
-    expect run_on_the_7th(parcels, promises) == CommandResult {
-      stdout: settled_report([
-        "Ann and Bob: stroller (row 2), deduced",
-        "Cy and Di: hat (row 3), deduced",
-      ]),
-      stderr: "who-sent: warning: {warning}\n",
-    }
-  })
+  expect run_on(Files { parcels, promises }) == CommandResult {
+    stdout: settled_report([
+      "Ann and Bob: stroller (row 2), deduced",
+      "Cy and Di: hat (row 3), deduced",
+    ]),
+    stderr: "who-sent: warning: {warning}\n",
+  }
 }
 
-test "another member under not from says that a guest sent it alone" with scenarios {
+test "another member under not from says that a guest sent it alone" {
   promises = "from\nAnn\nAnn; Bob; Cy"
   parcels = "gift,arrived,from,not from\nbib,2027-01-02,Ann,"
-  with_lists("", "", () => {
-    expect run_on_the_7th(parcels, promises).stdout.starts_with("Thank-you list\n  Nobody yet.\n")
-    expect run_on_the_7th("{parcels}Bob", promises).stdout.contains("\n  Ann: bib (row 2)\n")
-  })
+  expect run_on(Files { parcels, promises }).stdout.starts_with("Thank-you list\n  Nobody yet.\n")
+  expect run_on(Files { parcels: "{parcels}Bob", promises }).stdout
+    .contains("\n  Ann: bib (row 2)\n")
 }
 
-test "a name under thanked settles nothing" with scenarios {
+test "a name under thanked settles nothing" {
   parcels = "gift,arrived,thanked\nrattle,2027-01-02,Ann\nfox,2027-01-03,FALSE\n"
   stdout = """
     Thank-you list
@@ -533,49 +515,32 @@ test "a name under thanked settles nothing" with scenarios {
       For none of them, put Ann in the "not from" column of each.
 
     """
-  with_lists("", "", () => {
-    expect run_on_the_7th(parcels, "from\nAnn\nBob\n") == CommandResult { stdout }
-  })
+  expect run_on(Files { parcels, promises: "from\nAnn\nBob\n" }) == CommandResult { stdout }
 }
 
-test "a yes under thanked is a mistake" with scenarios {
+test "a yes under thanked is a mistake" {
   parcels = "gift,arrived,from,thanked\nrattle,2027-01-02,Ann,Yes!\n"
   message = `"thanked" needs the names of those who've been thanked, not "Yes!"`
-  with_lists("", "", () => {
-    expect run_on_the_7th(parcels, "from\nAnn\n")
-      == CommandResult { exit_code: 1, stderr: "who-sent: parcels.csv, row 2: {message}\n" }
-  })
+  expect run_on(Files { parcels, promises: "from\nAnn\n" })
+    == CommandResult { exit_code: 1, stderr: "who-sent: parcels.csv, row 2: {message}\n" }
 }
 
-test "a name under thanked neither respells a later card nor makes a row count" with scenarios {
+test "a name under thanked neither respells a later card nor makes a row count" {
   parcels = "gift,arrived,from,thanked\nbib,2027-01-02,Ann,TIM\n,,,Ann\nhat,2027-01-02,Tim,\n"
-  with_lists("", "", () => {
-    expect run_on_the_7th(parcels, "from\n")
-      == CommandResult { stdout: settled_report(["Ann: bib (row 2)", "Tim: hat (row 4)"]) }
-  })
+  expect run_on(Files { parcels, promises: "from\n" })
+    == CommandResult { stdout: settled_report(["Ann: bib (row 2)", "Tim: hat (row 4)"]) }
 }
 
-test "the report is the same as with nothing under thanked" (start: u64) with scenarios {
+test "the report is the same as with nothing under thanked" (start: u64) {
   for_some_seeds(start, seed => {
     shower = model.partly_thanked(model.any_shower(seed), seed)
-    plain = run_on_files(written.files(shower, seed, leaves_thanked_empty: true))
+    plain = run_on(written.files(shower, seed, leaves_thanked_empty: true), today: january(20))
     expect plain.exit_code == 0
-    expect run_on_files(written.files(shower, seed)) == plain
+    expect run_on(written.files(shower, seed), today: january(20)) == plain
   })
 }
 
-fn expect_report(parcels: Str, promises: Str, options: Str, stdout: Str) {
-  with_lists(parcels, promises, () => {
-    expect run_command("parcels.csv promises.csv --today 2027-01-07 {options}")
-      == CommandResult { stdout }
-  })
-}
-
-fn expect_by_guest(parcels: Str, promises: Str, stdout: Str, wait: Int = 14) {
-  expect_report(parcels, promises, "--by-guest --wait {wait}", stdout)
-}
-
-test "--by-guest lists what each person is still owed thanks for" with scenarios {
+test "--by-guest lists what each person is still owed thanks for" {
   parcels = """
     gift,arrived,category,from,thanked
     stroller,2027-01-02,gear,Cy,BOB
@@ -600,10 +565,10 @@ test "--by-guest lists what each person is still owed thanks for" with scenarios
       Nothing for now.
 
     """
-  expect_by_guest(parcels, promises, stdout)
+  expect run_on(Files { parcels, promises }, "--by-guest") == CommandResult { stdout }
 }
 
-test "thanks are to be checked once a later parcel undoes a deduction" with scenarios {
+test "thanks are to be checked once a later parcel undoes a deduction" {
   parcels = """
     gift,arrived,category,from,thanked
     rattle,2026-12-20,toy,,Flo
@@ -631,10 +596,10 @@ test "thanks are to be checked once a later parcel undoes a deduction" with scen
       Everyone: Who sent rattle (row 2)?
 
     """
-  expect_by_guest(parcels, promises, stdout)
+  expect run_on(Files { parcels, promises }, "--by-guest") == CommandResult { stdout }
 }
 
-test "a guest waits for one note, until a parcel has been here too long" with scenarios {
+test "a guest waits for one note, until a parcel has been here too long" {
   parcels = """
     gift,arrived,category,from,thanked
     bib,2026-12-28,clothes,Ann,
@@ -688,10 +653,10 @@ test "a guest waits for one note, until a parcel has been here too long" with sc
       For a no, put the guest in its "not from" column, unless they said yes to their only gift.
 
     """
-  expect_by_guest(parcels, promises, stdout, wait: 10)
+  expect run_on(Files { parcels, promises }, "--by-guest --wait 10") == CommandResult { stdout }
 }
 
-test "a round asks enough guests to settle every choice" with scenarios {
+test "a round asks enough guests to settle every choice" {
   parcels = """
     gift,arrived,category
     rattle,2027-01-02,toy
@@ -728,10 +693,10 @@ test "a round asks enough guests to settle every choice" with scenarios {
       For a no, put the guest in its "not from" column, unless they said yes to their only gift.
 
     """
-  expect_by_guest(parcels, promises, stdout)
+  expect run_on(Files { parcels, promises }, "--by-guest") == CommandResult { stdout }
 }
 
-test "a guest who's in every choice was rightly thanked, and isn't asked" with scenarios {
+test "a guest who's in every choice was rightly thanked, and isn't asked" {
   parcels = "gift,arrived,from,thanked\nstroller,2027-01-02,,Ann; Cy\n"
   promises = "from\nAnn\nAnn; Bob; Cy\n"
   stdout = """
@@ -758,16 +723,16 @@ test "a guest who's in every choice was rightly thanked, and isn't asked" with s
       For a no, put the guest in its "not from" column, unless they said yes to their only gift.
 
     """
-  expect_by_guest(parcels, promises, stdout)
+  expect run_on(Files { parcels, promises }, "--by-guest") == CommandResult { stdout }
 }
 
-test "--by-guest leaves the other sections and the warnings alone" (start: u64) with scenarios {
+test "--by-guest leaves the other sections and the warnings alone" (start: u64) {
   for_some_seeds(start, seed => {
     shower = model.partly_thanked(model.any_shower(seed), seed)
     files = written.files(shower, seed)
-    options = "--today 2027-01-20 --slack {shower.slack}"
-    plain = run_on_files(files, options)
-    by_guest = run_on_files(files, "{options} --by-guest")
+    options = "--slack {shower.slack}"
+    plain = run_on(files, options, january(20))
+    by_guest = run_on(files, "{options} --by-guest", january(20))
     expect by_guest.exit_code == 0 and by_guest.stderr == plain.stderr
     expect by_guest.stdout.starts_with("Thank now\n")
     for heading in ["Sender not certain", "May be lost", "Too soon to worry"] {
@@ -779,12 +744,13 @@ test "--by-guest leaves the other sections and the warnings alone" (start: u64) 
 const late_rattle = "gift,arrived,category,postmark\nrattle,2026-12-20,toy,2026-12-16\n"
 const toy_from_ann = "from,category,mailed\nAnn,toy,2026-12-14\n"
 
-test "--slack pairs a parcel that was mailed a little late" with scenarios {
+test "--slack pairs a parcel that was mailed a little late" {
   stdout = settled_report(["Ann: rattle (row 2), deduced"])
-  expect_report(late_rattle, toy_from_ann, "--slack 2", stdout)
+  expect run_on(Files { parcels: late_rattle, promises: toy_from_ann }, "--slack 2")
+    == CommandResult { stdout }
 }
 
-test "too little slack is the same as none" with scenarios {
+test "too little slack is the same as none" {
   stdout = """
     Thank-you list
       Nobody yet.
@@ -799,10 +765,11 @@ test "too little slack is the same as none" with scenarios {
       Ann (toy, mailing 2026-12-14): Was it mailed, and is there a tracking number?
 
     """
-  expect_report(late_rattle, toy_from_ann, each("--slack 1", "--slack 0", ""), stdout)
+  lists = Files { parcels: late_rattle, promises: toy_from_ann }
+  expect run_on(lists, each("--slack 1", "--slack 0", "")) == CommandResult { stdout }
 }
 
-test "slack counts from both ends of a week, which is printed as it was given" with scenarios {
+test "slack counts from both ends of a week, which is printed as it was given" {
   parcels = """
     gift,arrived,category,postmark
     rattle,2026-12-17,toy,2026-12-11
@@ -834,10 +801,10 @@ test "slack counts from both ends of a week, which is printed as it was given" w
       Cy (clothes, mailing 2026-12-14 to 2026-12-20): Was it mailed, and is there a tracking number?
 
     """
-  expect_report(parcels, promises, "--slack 3", stdout)
+  expect run_on(Files { parcels, promises }, "--slack 3") == CommandResult { stdout }
 }
 
-test "a near postmark counts no less than an exact one" with scenarios {
+test "a near postmark counts no less than an exact one" {
   parcels = """
     gift,arrived,category,postmark
     rattle,2026-12-20,toy,2026-12-14
@@ -861,11 +828,10 @@ test "a near postmark counts no less than an exact one" with scenarios {
       For none of them, put Ann in the "not from" column of each.
 
     """
-  expect_report(parcels, promises, "--slack 1", stdout)
+  expect run_on(Files { parcels, promises }, "--slack 1") == CommandResult { stdout }
 }
 
-test "slack applies to a group, and doesn't move the day on which a gift may be lost"
-    with scenarios {
+test "slack applies to a group, and doesn't move the day on which a gift may be lost" {
   parcels = """
     gift,arrived,category,postmark,thanked
     stroller,2026-12-30,gear,2026-12-22,Ann
@@ -893,10 +859,10 @@ test "slack applies to a group, and doesn't move the day on which a gift may be 
       Cy (book, mailing 2026-12-23): Was it mailed, and is there a tracking number?
 
     """
-  expect_report(parcels, promises, "--slack 5 --by-guest", stdout)
+  expect run_on(Files { parcels, promises }, "--slack 5 --by-guest") == CommandResult { stdout }
 }
 
-test "the other clues have to agree, however much slack there is" with scenarios {
+test "the other clues have to agree, however much slack there is" {
   parcels = """
     gift,arrived,category,shop,postmark,not from
     rattle,2027-01-05,toy,Etsy,2027-01-02,Cy
@@ -919,46 +885,44 @@ test "the other clues have to agree, however much slack there is" with scenarios
       Nothing for now.
 
     """
-  expect_report(parcels, promises, "--slack 10000000", stdout)
+  expect run_on(Files { parcels, promises }, "--slack 10000000") == CommandResult { stdout }
 }
 
-test "slack doesn't let a group's rows disagree" with scenarios {
+test "slack doesn't let a group's rows disagree" {
   parcels = "gift,arrived,postmark\nstroller,2026-12-20,2026-12-14\n"
-  with_lists(parcels, "from,mailed,group\nAnn,2026-12-14,pram\nBob,2026-12-15,pram\n", () => {
-    result = run_command("parcels.csv promises.csv --today 2027-01-07 --slack 3")
-    expect result.exit_code == 1 and result.stdout == "" and result.stderr.contains("pram")
-  })
+  promises = "from,mailed,group\nAnn,2026-12-14,pram\nBob,2026-12-15,pram\n"
+  result = run_on(Files { parcels, promises }, "--slack 3")
+  expect result.exit_code == 1 and result.stdout == "" and result.stderr.contains("pram")
 }
 
-test "--slack refuses what --wait does" with scenarios {
-  with_lists(late_rattle, toy_from_ann, () => {
-    for days in ["-1", "1.5", "two", "2d", "", "72057594037927937"] {
-      wait = run_command("parcels.csv promises.csv --wait {days}")
-      slack = run_command("parcels.csv promises.csv --slack {days}")
-      expect slack.exit_code == 2 and slack.stdout == "" and slack.stderr.contains("--slack")
-      expect slack.stderr == wait.stderr.replace("--wait", "--slack")
-    }
-  })
+test "--slack refuses what --wait does" {
+  lists = Files { parcels: late_rattle, promises: toy_from_ann }
+  for days in ["-1", "1.5", "two", "2d", "", "72057594037927937"] {
+    wait = run_on(lists, "--wait {days}")
+    slack = run_on(lists, "--slack {days}")
+    expect slack.exit_code == 2 and slack.stdout == "" and slack.stderr.contains("--slack")
+    expect slack.stderr == wait.stderr.replace("--wait", "--slack")
+  }
 }
 
-test "a card with a near postmark isn't called an extra gift" with scenarios {
+test "a card with a near postmark isn't called an extra gift" {
   parcels = "gift,arrived,postmark,from\nrattle,2026-12-20,2026-12-16,Ann\n"
-  expect_report(parcels, toy_from_ann, "--slack 2", settled_report(["Ann: rattle (row 2)"]))
+  expect run_on(Files { parcels, promises: toy_from_ann }, "--slack 2")
+    == CommandResult { stdout: settled_report(["Ann: rattle (row 2)"]) }
 }
 
-test "--slack 0 changes nothing, and other slack only matters to a postmark" (start: u64)
-    with scenarios {
+test "--slack 0 changes nothing, and other slack only matters to a postmark" (start: u64) {
   for_some_seeds(start, seed => {
     shower = model.any_shower(seed)
-    options = "--today 2027-01-20{if seed % 3 == 0 { " --by-guest" } else { "" }}"
+    options = if seed % 3 == 0 { "--by-guest" } else { "" }
     files = written.files(shower, seed)
-    expect run_on_files(files, "{options} --slack 0") == run_on_files(files, options)
+    expect run_on(files, "{options} --slack 0", january(20)) == run_on(files, options, january(20))
 
     parcels = shower.parcels.map(parcel => Parcel { ..parcel, postmark: none })
     unmarked = written.files(model.with_parcels(shower, parcels), seed)
-    plain = run_on_files(unmarked, options)
+    plain = run_on(unmarked, options, january(20))
     expect plain.exit_code == 0
-    expect run_on_files(unmarked, "{options} --slack 30") == plain
+    expect run_on(unmarked, "{options} --slack 30", january(20)) == plain
   })
 }
 
@@ -980,39 +944,34 @@ fn report_without_ann(gift: Str, clue: Str) -> Text {
     """
 }
 
-test "two swapped letters get a warning" with scenarios {
+test "two swapped letters get a warning" {
   parcels = "gift,arrived,shop\nrattle,2027-01-02,Esty\n"
-  with_lists("", "", () => {
-    expect run_on_the_7th(parcels, "from,shop\nAnn,Etsy\nBob,\n") == CommandResult {
-      stdout: report_without_ann("rattle", "from Etsy"),
-      stderr: near_miss_warning("Esty", "Etsy"),
-    }
-  })
+  expect run_on(Files { parcels, promises: "from,shop\nAnn,Etsy\nBob,\n" }) == CommandResult {
+    stdout: report_without_ann("rattle", "from Etsy"),
+    stderr: near_miss_warning("Esty", "Etsy"),
+  }
 }
 
-test "a plural that adds more than a letter gets a warning" with scenarios {
+test "a plural that adds more than a letter gets a warning" {
   (one, many) = each(("accessory", "accessories"), ("dress", "dresses"))
   parcels = "gift,arrived,category\nbow,2027-01-02,{one}\n"
-  with_lists("", "", () => {
-    expect run_on_the_7th(parcels, "from,category\nAnn,{many}\nBob,\n") == CommandResult {
-      stdout: report_without_ann("bow", many),
-      stderr: near_miss_warning(one, many),
-    }
-  })
+  expect run_on(Files { parcels, promises: "from,category\nAnn,{many}\nBob,\n" }) == CommandResult {
+    stdout: report_without_ann("bow", many),
+    stderr: near_miss_warning(one, many),
+  }
 }
 
-test "a misspelled name, or one without its accents, gets a warning" with scenarios {
+test "a misspelled name, or one without its accents, gets a warning" {
   (slip, name) = each(("Jose Garcia", "José García"), ("Micheal", "Michael"))
   parcels = "gift,arrived,from\ncrib,2027-01-02,Ann; {slip}\n"
-  with_lists("", "", () => {
-    expect run_on_the_7th(parcels, "from\nAnn; {name}\n") == CommandResult {
-      stdout: settled_report(["Ann, {slip} and {name}: crib (row 2), deduced"]),
-      stderr: near_miss_warning(slip, name),
-    }
-  })
+  expect run_on(Files { parcels, promises: "from\nAnn; {name}\n" }) == CommandResult {
+    stdout: settled_report(["Ann, {slip} and {name}: crib (row 2), deduced"]),
+    stderr: near_miss_warning(slip, name),
+  }
 }
 
-test "a guest in a group is told how to say that she sent it alone" with scenarios {
+test "a guest in a group is told how to say that she sent it alone" {
+  parcels = "gift,arrived\nbib,2027-01-02\nhat,2027-01-02\n"
   stdout = """
     Thank-you list
       Nobody yet.
@@ -1031,23 +990,19 @@ test "a guest in a group is told how to say that she sent it alone" with scenari
       For each no, put Ann in that parcel's "not from" column.
 
     """
-  expect_report(
-    "gift,arrived\nbib,2027-01-02\nhat,2027-01-02\n",
-    "from\nAnn; Bob\nCy\n",
-    "",
-    stdout,
-  )
+  expect run_on(Files { parcels, promises: "from\nAnn; Bob\nCy\n" }) == CommandResult { stdout }
 }
 
-test "a Turkish name in capitals is the same guest" with scenarios {
+test "a Turkish name in capitals is the same guest" {
   parcels = "gift,arrived,from\ncrib,2027-01-02,YILDIZ; Ann\npram,2027-01-02,ipek; Bob\n"
   stdout = settled_report(["Yıldız and Ann: crib (row 2)", "İpek and Bob: pram (row 3)"])
-  expect_report(parcels, "from\nYıldız; Ann\nİpek; Bob\n", "", stdout)
+  expect run_on(Files { parcels, promises: "from\nYıldız; Ann\nİpek; Bob\n" })
+    == CommandResult { stdout }
 }
 
 const three_groups_with_gran = "from\nGran; Ann\nGran; Bob\nGran; Cy\n"
 
-test "a guest who's in every choice is asked if that settles the most" with scenarios {
+test "a guest who's in every choice is asked if that settles the most" {
   parcels = "gift,arrived\ncrib,2027-01-02\npram,2027-01-02\nswing,2027-01-02\n"
   stdout = """
     Thank-you list
@@ -1069,10 +1024,11 @@ test "a guest who's in every choice is asked if that settles the most" with scen
       For each no, put Gran in that parcel's "not from" column.
 
     """
-  expect_report(parcels, three_groups_with_gran, "", stdout)
+  expect run_on(Files { parcels, promises: three_groups_with_gran }) == CommandResult { stdout }
 }
 
-test "a guest who's on the card is asked if that settles the most" with scenarios {
+test "a guest who's on the card is asked if that settles the most" {
+  parcels = "gift,arrived,from\ncrib,2027-01-02,Gran\n"
   stdout = """
     Thank-you list
       Nobody yet.
@@ -1095,10 +1051,11 @@ test "a guest who's on the card is asked if that settles the most" with scenario
       For a no, put Gran in its "not from" column.
 
     """
-  expect_report("gift,arrived,from\ncrib,2027-01-02,Gran\n", three_groups_with_gran, "", stdout)
+  expect run_on(Files { parcels, promises: three_groups_with_gran }) == CommandResult { stdout }
 }
 
-test "a guest who's in every choice wins a tie by being listed first" with scenarios {
+test "a guest who's in every choice wins a tie by being listed first" {
+  parcels = "gift,arrived\nstroller,2027-01-02\n"
   stdout = """
     Thank-you list
       Nobody yet.
@@ -1120,5 +1077,5 @@ test "a guest who's in every choice wins a tie by being listed first" with scena
       For a no, put Ann in its "not from" column.
 
     """
-  expect_report("gift,arrived\nstroller,2027-01-02\n", "from\nAnn\nAnn; Bob\n", "", stdout)
+  expect run_on(Files { parcels, promises: "from\nAnn\nAnn; Bob\n" }) == CommandResult { stdout }
 }
