@@ -1,16 +1,17 @@
-// These tests run the real main on a simulated machine.
+// These tests run the real main on a simulated machine. Here are the helpers that do so, a whole
+// report and the exit codes. The tests of each rule are in command/, in a file for each subject.
 import time { Date }
 import server/scenarios { CommandResult, run_command, start_command, write_file }
-import ./gifts { Parcel, Promise }
+import ./gifts { Parcel }
 import ./model
-import ./printed { Entry, Expected, Missing, Report }
+import ./printed { Report }
 import ./samples { january }
 import ./written { Files }
 
 with scenarios
 
 // Runs the command on the two lists. If `today` is none, it goes by the machine's clock.
-fn run_on(lists: Files, options: Str = "", today: Date? = january(7)) -> CommandResult {
+pub fn run_on(lists: Files, options: Str = "", today: Date? = january(7)) -> CommandResult {
   files = [("parcels.csv", lists.parcels.bytes), ("promises.csv", lists.promises.bytes)]
   date = if today is some(day) { "--today {day}" } else { "" }
   var result = CommandResult {}
@@ -22,7 +23,7 @@ fn run_on(lists: Files, options: Str = "", today: Date? = january(7)) -> Command
 }
 
 // Writes a drawn shower into its two files, and reads the report that the command prints for them.
-fn report_on(shower: Lists, seed: u64, options: Str = "", today: Date = january(20)) -> Report {
+pub fn report_on(shower: Lists, seed: u64, options: Str = "", today: Date = january(20)) -> Report {
   slack = if shower.slack == 0 { "" } else { "--slack {shower.slack}" }
   result = run_on(written.files(shower, seed), "{options} {slack}", today)
   expect result.exit_code == 0
@@ -30,12 +31,12 @@ fn report_on(shower: Lists, seed: u64, options: Str = "", today: Date = january(
 }
 
 // Each run of a test draws several showers.
-fn for_some_seeds(seed: u64, try_one: fn(u64)) {
+pub fn for_some_seeds(seed: u64, try_one: fn(u64)) {
   for step in 0..4 { try_one(seed +% u64(step)) }
 }
 
 // The report when every parcel is thanked and nothing is missing.
-fn settled_report(thanks: [Text]) -> Text {
+pub fn settled_report(thanks: [Text]) -> Text {
   "Thank-you list\n  {thanks.join("\n  ")}\n\nAsk next\n  Nothing for now.\n"
 }
 
@@ -126,14 +127,6 @@ test "with no parcel open, it asks about lost gifts, then unknown senders" {
   expect run_on(lists, today: january(20)).stdout.ends_with("\nAsk next\n  {question}\n")
 }
 
-test "--wait sets how long the mail may take, and today is the clock's by default" {
-  lists = Files { parcels: "gift,arrived", promises: "from,mailed\nAnn,1969-12-01\nBob,9000-01-01" }
-  lost = "May be lost\n  Ann (mailing 1969-12-01)\n\nToo soon to worry\n  Bob"
-  expect run_on(lists, today: none).stdout.contains(lost)
-  expect not run_on(lists, "--wait 99999", today: none).stdout.contains("May be lost")
-  expect run_on(lists, "--wait -1", today: none).exit_code == 2
-}
-
 test "a warning goes to standard error, and doesn't stop the report" {
   parcels = "gift,arrived,shop\nbib,2027-01-02,Targt"
   result = run_on(Files { parcels, promises: "from,shop\nAnn,Target" })
@@ -189,120 +182,6 @@ test "a damaged list gives a report or a message" (
     } else {
       expect result.exit_code == 1 and result.stdout == "" and result.stderr.contains(".csv, row ")
     }
-  })
-}
-
-test "a name that's not on the card is only thanked if ruling it out explains fewer gifts" (
-  start: u64,
-) {
-  for_some_seeds(start, seed => {
-    shower = model.any_shower(seed)
-    report = report_on(shower, seed)
-    most = model.most_explained(shower)
-    for at, parcel in shower.parcels {
-      names = report.thanks(parcel) else continue
-      for name in names.filter(each => not parcel.card.has(each)) {
-        var parcels = copy shower.parcels
-        parcels[at].not_from.push(name)
-        expect model.most_explained(model.with_parcels(shower, parcels)) < most
-      }
-    }
-  })
-}
-
-test "nobody is printed beside a parcel that came before they mailed theirs" (start: u64) {
-  for_some_seeds(start, seed => {
-    shower = model.any_shower(seed)
-    report = report_on(shower, seed)
-    for parcel in shower.parcels {
-      in_time = shower.promises.filter(promise => {
-        (promise.mailed?.first else parcel.arrived) <= parcel.arrived
-      })
-
-      for names in report.entries(parcel).flat_map(entry => copy entry.choices) {
-        expect names == parcel.card.sorted()
-          or in_time.any(promise => Set.of(names) == Set.of(promise.senders + parcel.card))
-      }
-    }
-  })
-}
-
-test "the thanks for a gift name everyone who shared in it once" (start: u64) {
-  for_some_seeds(start, seed => {
-    shower = model.any_shower(seed)
-    report = report_on(shower, seed)
-    best = model.best_explanations(shower)
-    for at, parcel in shower.parcels {
-      names = report.thanks(parcel) else continue
-      for index in Set.of(best.filter_map(explanation => explanation[at])) {
-        for sender in shower.promises[index].senders {
-          expect names.count(name => name == sender) == 1
-        }
-      }
-    }
-  })
-}
-
-// This knows what happened, so it doesn't rest on the model's idea of what fits.
-test "if the lists are true, the real senders are always thanked or offered" (start: u64) {
-  for_some_seeds(start, seed => {
-    story = model.true_story(seed)
-    report = report_on(story.lists, seed)
-    for at, parcel in story.lists.parcels {
-      [entry] = report.entries(parcel) else panic("a parcel has one line")
-      expect entry.choices.has(story.sent_by[at])
-    }
-  })
-}
-
-test "each parcel has one line, with every possible sender, and a deduced one says so" (
-  start: u64,
-) {
-  for_some_seeds(start, seed => {
-    shower = model.any_shower(seed)
-    report = report_on(shower, seed)
-    best = model.best_explanations(shower)
-    for at, parcel in shower.parcels {
-      choices = model.answers(shower, best, at).sorted()
-      is_thanked = choices.size == 1 and choices != [[]]
-      is_deduced = is_thanked and choices[0] != parcel.card.sorted()
-      expect report.entries(parcel) == [Entry { is_thanked, is_deduced, choices }]
-    }
-
-    lines = report.under("Thank-you list") + report.under("Sender not certain")
-    expect lines.count(line => line != "Nobody yet.") == shower.parcels.size
-  })
-}
-
-fn as_printed(promise: Promise) -> Expected {
-  days = promise.mailed else return (promise.senders, none)
-  (
-    promise.senders,
-    if days.first == days.last { "{days.last}" } else { "{days.first} to {days.last}" },
-  )
-}
-
-test "each gift that may not have come is under the right heading" (start: u64) {
-  for_some_seeds(start, seed => {
-    shower = model.any_shower(seed)
-    last_arrival = shower.parcels.map(parcel => Int(parcel.arrived.day)).max() else 1
-    today = max(5 + Int(seed % 23), last_arrival)
-    wait = Int(seed % 11)
-    report = report_on(shower, seed, "--wait {wait}", january(today))
-
-    best = model.best_explanations(shower)
-    var lost = List<Missing>(), too_soon = List<Missing>()
-    for rivals in model.rival_promises(shower, best) {
-      promises = rivals.map(index => copy shower.promises[index])
-      entry =
-        (rivals.count(index => not best[0].has(index)), promises.map(each => as_printed(each)))
-      may_be_in_the_mail =
-        promises.all(each => each.mailed is some(days) and today <= days.last.day + wait)
-      if may_be_in_the_mail { too_soon.push(entry) } else { lost.push(entry) }
-    }
-
-    expect report.missing("May be lost") == lost
-    expect report.missing("Too soon to worry") == too_soon
   })
 }
 
@@ -415,39 +294,6 @@ test "a yes under group is a mistake" {
     }
 }
 
-test "an arrival in the wrong year is a mistake" {
-  parcels = "gift,arrived,category\nrattle,2027-12-20,toy\n"
-  promises = "from,category,mailed\nAnn,toy,week of 2027-01-11\n"
-  expect run_on(Files { parcels, promises }) == CommandResult {
-    exit_code: 1,
-    stderr: "who-sent: parcels.csv, row 2: the arrival on 2027-12-20 is after today, 2027-01-07\n",
-  }
-}
-
-test "by the computer's date too, a parcel may arrive today but not tomorrow" {
-  // The simulated clock starts on 2027-03-01.
-  parcels = "gift,arrived\nbib,2027-03-01\nhat,2027-03-02"
-  expect run_on(Files { parcels, promises: "from\nAnn" }, today: none) == CommandResult {
-    exit_code: 1,
-    stderr: "who-sent: parcels.csv, row 3: the arrival on 2027-03-02 is after today, 2027-03-01\n",
-  }
-}
-
-test "a list is refused just if a parcel arrived after today" (start: u64) {
-  for_some_seeds(start, seed => {
-    shower = model.any_shower(seed)
-    today = january(5 + Int(seed % 7))
-    result = run_on(written.files(shower, seed), today: today)
-    if shower.parcels.first_where(parcel => parcel.arrived > today) is some(late) {
-      expect result.exit_code == 1 and result.stdout == ""
-      expect result.stderr.starts_with("who-sent: parcels.csv, row {late.row}: ")
-      expect result.stderr.ends_with(" is after today, {today}\n")
-    } else {
-      expect result.exit_code == 0
-    }
-  })
-}
-
 test "a guest is thanked once, with the host's apostrophe" {
   parcels = "gift,arrived,from\nstroller,2027-01-07,O’Neil; Bob\n"
   promises = "from,mailed\nO'Neil; Bob,\nAnn,week of 2027-01-11\n"
@@ -486,14 +332,6 @@ test "two groups that may be one get a warning" {
     ]),
     stderr: "who-sent: warning: {warning}\n",
   }
-}
-
-test "another member under not from says that a guest sent it alone" {
-  promises = "from\nAnn\nAnn; Bob; Cy"
-  parcels = "gift,arrived,from,not from\nbib,2027-01-02,Ann,"
-  expect run_on(Files { parcels, promises }).stdout.starts_with("Thank-you list\n  Nobody yet.\n")
-  expect run_on(Files { parcels: "{parcels}Bob", promises }).stdout
-    .contains("\n  Ann: bib (row 2)\n")
 }
 
 test "a name under thanked settles nothing" {
@@ -742,6 +580,7 @@ test "--by-guest leaves the other sections and the warnings alone" (start: u64) 
 }
 
 const late_rattle = "gift,arrived,category,postmark\nrattle,2026-12-20,toy,2026-12-16\n"
+
 const toy_from_ann = "from,category,mailed\nAnn,toy,2026-12-14\n"
 
 test "--slack pairs a parcel that was mailed a little late" {
