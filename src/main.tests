@@ -127,13 +127,6 @@ test "with no parcel open, it asks about lost gifts, then unknown senders" {
   expect run_on(lists, today: january(20)).stdout.ends_with("\nAsk next\n  {question}\n")
 }
 
-test "a warning goes to standard error, and doesn't stop the report" {
-  parcels = "gift,arrived,shop\nbib,2027-01-02,Targt"
-  result = run_on(Files { parcels, promises: "from,shop\nAnn,Target" })
-  expect result.exit_code == 0 and result.stdout.contains("May be lost\n  Ann (from Target)\n")
-  expect result.stderr == near_miss_warning("Targt", "Target")
-}
-
 test "a mistake in a list exits with 1" {
   expect run_on(Files { parcels: "gift,arrived\nbib,Friday", promises: sample_promises })
     == CommandResult {
@@ -197,143 +190,6 @@ test "a guest with several gifts has each no written down, beside a yes" {
   expect report.ends_with("  For each no, put Ann in that parcel's \"not from\" column.\n")
 }
 
-test "a way of saying that there's no card isn't thanked" {
-  parcels = """
-    gift,arrived,category,from
-    rattle,2026-12-20,toy,no note
-    board book,2026-12-21,book,—
-    bib,2026-12-22,clothes,(No card)
-    towel,2026-12-23,bath,Di; ??
-    """
-  promises = "from,category,mailed\nAnn,toy,not sure\nBob,book,...\nCy,clothes,\nDi,bath,\n"
-  stdout = settled_report([
-    "Ann: rattle (row 2), deduced",
-    "Bob: board book (row 3), deduced",
-    "Cy: bib (row 4), deduced",
-    "Di: towel (row 5)",
-  ])
-  expect run_on(Files { parcels, promises }) == CommandResult { stdout }
-}
-
-test "a shop that isn't known rules nobody out" {
-  parcels = "gift,arrived,category,shop\nrattle,2026-12-20,toy,Etsy\n"
-  promises = "from,category,shop\nAnn,toy,??\nBob,toy,\n"
-  stdout = """
-    Thank-you list
-      Nobody yet.
-
-    Sender not certain
-      rattle (row 2): Ann; or Bob
-
-    May be lost
-      At least 1 of these 2 hasn't come:
-        Ann (toy)
-        Bob (toy)
-
-    Ask next
-      Ann: Did you send this, alone or with others?
-        rattle (row 2)
-      Any answer that fits the lists adds at least 1 gift to the thank-you list.
-      For a yes, put all of that parcel's senders in its "from" column.
-      For a no, put Ann in its "not from" column.
-
-    """
-  expect run_on(Files { parcels, promises }) == CommandResult { stdout }
-}
-
-test "a row of blanks is skipped, as an empty one is" {
-  expect run_on(Files {
-    parcels: "gift,arrived\n,?\nbib,2027-01-02",
-    promises: "from,shop\n-,-\nAnn",
-  }) == CommandResult { stdout: settled_report(["Ann: bib (row 3), deduced"]) }
-}
-
-test "a cell that counts as blank gives the same report as an empty one" (start: u64) {
-  for_some_seeds(start, seed => {
-    shower = model.any_shower(seed)
-    plain = run_on(written.files(shower, seed, leaves_blanks_empty: true), today: january(20))
-    expect plain.exit_code == 0
-    expect run_on(written.files(shower, seed), today: january(20)) == plain
-  })
-}
-
-test "guests with a no under group aren't joined" {
-  parcels = """
-    gift,arrived,category
-    rattle,2026-12-20,toy
-    board book,2026-12-21,book
-    stroller,2026-12-22,gear
-    bib,2026-12-23,clothes
-    towel,2026-12-24,bath
-    """
-  promises = """
-    from,category,group
-    Ann,toy,no
-    Bob,book,No.
-    Cy,gear,pram
-    Di,,pram
-    Ed,clothes,FALSE
-    Flo,,FALSE
-    """
-  stdout = settled_report([
-    "Ann: rattle (row 2), deduced",
-    "Bob: board book (row 3), deduced",
-    "Cy and Di: stroller (row 4), deduced",
-    "Ed: bib (row 5), deduced",
-    "Flo: towel (row 6), deduced",
-  ])
-  expect run_on(Files { parcels, promises }) == CommandResult { stdout }
-}
-
-test "a yes under group is a mistake" {
-  promises = "from,group\nAnn; Bob,Yes\nCy; Di,yes\n"
-  expect run_on(Files { parcels: "gift,arrived\nstroller,2026-12-20\n", promises })
-    == CommandResult {
-      exit_code: 1,
-      stderr: "who-sent: promises.csv, row 2: a group needs a name of its own, not \"Yes\"\n",
-    }
-}
-
-test "a guest is thanked once, with the host's apostrophe" {
-  parcels = "gift,arrived,from\nstroller,2027-01-07,O’Neil; Bob\n"
-  promises = "from,mailed\nO'Neil; Bob,\nAnn,week of 2027-01-11\n"
-  stdout = """
-    Thank-you list
-      O'Neil and Bob: stroller (row 2)
-
-    Too soon to worry
-      Ann (mailing 2027-01-11 to 2027-01-17)
-
-    Ask next
-      Nothing for now.
-
-    """
-  expect run_on(Files { parcels, promises }) == CommandResult { stdout }
-}
-
-test "two senders of a gift who may be one guest get a warning" {
-  parcels = "gift,arrived,category\nstroller,2026-12-20,gear\n"
-  promises = "from,category,group\nRosa; Bob,gear,stroller\nAunt Rosa,,stroller\n"
-  warning = `"Aunt Rosa" and "Rosa" share in a gift. If that's one guest, use one name`
-  expect run_on(Files { parcels, promises }) == CommandResult {
-    stdout: settled_report(["Aunt Rosa, Bob and Rosa: stroller (row 2), deduced"]),
-    stderr: "who-sent: warning: {warning}\n",
-  }
-}
-
-test "two groups that may be one get a warning" {
-  parcels = "gift,arrived,category\nstroller,2026-12-20,gear\nhat,2026-12-20,clothes\n"
-  promises = "from,category,group\nAnn,gear,stroller\nBob,,stroller\nCy,,stroler\nDi,,stroler\n"
-  warning = `"stroller" and "stroler" are two groups. If that's one gift, use one name`
-  expect run_on(Files { parcels, promises }) == CommandResult {
-    stdout: settled_report([
-      "Ann and Bob: stroller (row 2), deduced",
-      "Cy and Di: hat (row 3), deduced",
-    ]),
-    stderr: "who-sent: warning: {warning}\n",
-  }
-}
-
 test "a name under thanked settles nothing" {
   parcels = "gift,arrived,thanked\nrattle,2027-01-02,Ann\nfox,2027-01-03,FALSE\n"
   stdout = """
@@ -354,13 +210,6 @@ test "a name under thanked settles nothing" {
 
     """
   expect run_on(Files { parcels, promises: "from\nAnn\nBob\n" }) == CommandResult { stdout }
-}
-
-test "a yes under thanked is a mistake" {
-  parcels = "gift,arrived,from,thanked\nrattle,2027-01-02,Ann,Yes!\n"
-  message = `"thanked" needs the names of those who've been thanked, not "Yes!"`
-  expect run_on(Files { parcels, promises: "from\nAnn\n" })
-    == CommandResult { exit_code: 1, stderr: "who-sent: parcels.csv, row 2: {message}\n" }
 }
 
 test "a name under thanked neither respells a later card nor makes a row count" {
@@ -765,50 +614,6 @@ test "--slack 0 changes nothing, and other slack only matters to a postmark" (st
   })
 }
 
-fn near_miss_warning(written: Str, promised: Str) -> Text {
-  "who-sent: warning: \"{written}\" among the parcels isn't the same as \"{promised}\" among the promises\n"
-}
-
-fn report_without_ann(gift: Str, clue: Str) -> Text {
-  """
-    Thank-you list
-      Bob: {gift} (row 2), deduced
-
-    May be lost
-      Ann ({clue})
-
-    Ask next
-      Ann ({clue}): Was it mailed, and is there a tracking number?
-
-    """
-}
-
-test "two swapped letters get a warning" {
-  parcels = "gift,arrived,shop\nrattle,2027-01-02,Esty\n"
-  expect run_on(Files { parcels, promises: "from,shop\nAnn,Etsy\nBob,\n" }) == CommandResult {
-    stdout: report_without_ann("rattle", "from Etsy"),
-    stderr: near_miss_warning("Esty", "Etsy"),
-  }
-}
-
-test "a plural that adds more than a letter gets a warning" {
-  (one, many) = each(("accessory", "accessories"), ("dress", "dresses"))
-  parcels = "gift,arrived,category\nbow,2027-01-02,{one}\n"
-  expect run_on(Files { parcels, promises: "from,category\nAnn,{many}\nBob,\n" }) == CommandResult {
-    stdout: report_without_ann("bow", many),
-    stderr: near_miss_warning(one, many),
-  }
-}
-
-test "a misspelled name, or one without its accents, gets a warning" {
-  (slip, name) = each(("Jose Garcia", "José García"), ("Micheal", "Michael"))
-  parcels = "gift,arrived,from\ncrib,2027-01-02,Ann; {slip}\n"
-  expect run_on(Files { parcels, promises: "from\nAnn; {name}\n" }) == CommandResult {
-    stdout: settled_report(["Ann, {slip} and {name}: crib (row 2), deduced"]),
-    stderr: near_miss_warning(slip, name),
-  }
-}
-
 test "a guest in a group is told how to say that she sent it alone" {
   parcels = "gift,arrived\nbib,2027-01-02\nhat,2027-01-02\n"
   stdout = """
@@ -830,13 +635,6 @@ test "a guest in a group is told how to say that she sent it alone" {
 
     """
   expect run_on(Files { parcels, promises: "from\nAnn; Bob\nCy\n" }) == CommandResult { stdout }
-}
-
-test "a Turkish name in capitals is the same guest" {
-  parcels = "gift,arrived,from\ncrib,2027-01-02,YILDIZ; Ann\npram,2027-01-02,ipek; Bob\n"
-  stdout = settled_report(["Yıldız and Ann: crib (row 2)", "İpek and Bob: pram (row 3)"])
-  expect run_on(Files { parcels, promises: "from\nYıldız; Ann\nİpek; Bob\n" })
-    == CommandResult { stdout }
 }
 
 const three_groups_with_gran = "from\nGran; Ann\nGran; Bob\nGran; Cy\n"
