@@ -120,6 +120,33 @@ test "a guest with several gifts has each no written down, beside a yes" {
   expect report.ends_with("  For each no, put Ann in that parcel's \"not from\" column.\n")
 }
 
+test "a guest with two gifts is asked ahead of those with one, and each of her noes counts" {
+  parcels = "gift,arrived\nbib,2027-01-02\nhat,2027-01-02\nsocks,2027-01-02\nmittens,2027-01-02\n"
+  stdout = """
+    Thank-you list
+      Nobody yet.
+
+    Sender not certain
+      bib (row 2): Bob; or Cy; or Ann
+      hat (row 3): Bob; or Cy; or Ann
+      socks (row 4): Bob; or Cy; or Ann
+      mittens (row 5): Bob; or Cy; or Ann
+
+    Ask next
+      Ann: Which of these did you send, alone or with others?
+        bib (row 2)
+        hat (row 3)
+        socks (row 4)
+        mittens (row 5)
+      Any answer that fits the lists adds at least 2 gifts to the thank-you list.
+      For a yes, put all of that parcel's senders in its "from" column.
+      For each no, put Ann in that parcel's "not from" column.
+
+    """
+  expect run_on(Files { parcels, promises: "from\nBob\nCy\nAnn\nAnn\n" })
+    == CommandResult { stdout }
+}
+
 test "a guest in a group is told how to say that she sent it alone" {
   parcels = "gift,arrived\nbib,2027-01-02\nhat,2027-01-02\n"
   stdout = """

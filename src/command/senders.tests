@@ -1,5 +1,5 @@
 // Who's thanked for a parcel, and who's offered as a choice.
-import server/scenarios
+import server/scenarios { CommandResult }
 import ../main { for_some_seeds, report_on, run_on }
 import ../model
 import ../printed { Entry }
@@ -95,4 +95,46 @@ test "another member under not from says that a guest sent it alone" {
   expect run_on(Files { parcels, promises }).stdout.starts_with("Thank-you list\n  Nobody yet.\n")
   expect run_on(Files { parcels: "{parcels}Bob", promises }).stdout
     .contains("\n  Ann: bib (row 2)\n")
+}
+
+test "a card takes its guest's promise, and one member's card brings in the group" {
+  parcels = """
+    gift,arrived,category,from
+    Corduroy,2027-01-02,book,
+    Goodnight Moon,2027-01-03,book,Ann
+    crib,2027-01-04,gear,Cy; baby Tim
+    """
+  promises = "from,category\nAnn,book\nDi; Cy; Bob,gear\n"
+  stdout = """
+    Thank-you list
+      Ann: Goodnight Moon (row 3)
+      Cy, baby Tim, Bob and Di: crib (row 4), deduced
+
+    Sender not certain
+      Corduroy (row 2): no promise is left that fits it
+
+    Ask next
+      Everyone: Who sent Corduroy (row 2)?
+
+    """
+  expect run_on(Files { parcels, promises }) == CommandResult { stdout }
+}
+
+test "a gift that a guest sent without her group is an extra, and the group's is still missing" {
+  parcels = "gift,arrived,from,not from\nbib,2027-01-02,Ann,Bob\nhat,2027-01-02,,Ann\n"
+  stdout = """
+    Thank-you list
+      Ann: bib (row 2)
+      Cy: hat (row 3), deduced
+
+    May be lost
+      Ann and Bob (no details)
+
+    Ask next
+      Ann and Bob (no details): Was it mailed, and is there a tracking number?
+
+    """
+  warning = "bib (row 2) is from Ann but fits no promise, so it counts as an extra gift"
+  expect run_on(Files { parcels, promises: "from\nAnn; Bob\nCy\n" })
+    == CommandResult { stdout, stderr: "who-sent: warning: {warning}\n" }
 }

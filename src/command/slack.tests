@@ -99,6 +99,14 @@ test "a near postmark counts no less than an exact one" {
   expect run_on(Files { parcels, promises }, "--slack 1") == CommandResult { stdout }
 }
 
+test "slack doesn't let a parcel arrive before the first mailing day" {
+  parcels = "gift,arrived,category\nGoodnight Moon,2026-12-20,book\nCorduroy,2026-12-30,book\n"
+  promises = "from,category,mailed\nDev,book,week of 2026-12-21\nElena,book,\n"
+  stdout =
+    settled_report(["Elena: Goodnight Moon (row 2), deduced", "Dev: Corduroy (row 3), deduced"])
+  expect run_on(Files { parcels, promises }, "--slack 7") == CommandResult { stdout }
+}
+
 test "a card with a near postmark isn't called an extra gift" {
   parcels = "gift,arrived,postmark,from\nrattle,2026-12-20,2026-12-16,Ann\n"
   expect run_on(Files { parcels, promises: toy_from_ann }, "--slack 2")

@@ -56,6 +56,14 @@ test "a misspelled name, or one without its accents, gets a warning" {
   }
 }
 
+test "capitals that leave off an accent are another person, with a warning" {
+  parcels = "gift,arrived,from\ncrib,2027-01-02,ΝΙΚΟΣ; Ann\n"
+  expect run_on(Files { parcels, promises: "from\nΝίκος; Ann\n" }) == CommandResult {
+    stdout: settled_report(["ΝΙΚΟΣ, Ann and Νίκος: crib (row 2), deduced"]),
+    stderr: near_miss_warning("ΝΙΚΟΣ", "Νίκος"),
+  }
+}
+
 test "two senders of a gift who may be one guest get a warning" {
   parcels = "gift,arrived,category\nstroller,2026-12-20,gear\n"
   promises = "from,category,group\nRosa; Bob,gear,stroller\nAunt Rosa,,stroller\n"
