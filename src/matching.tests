@@ -1,5 +1,5 @@
 import random
-import ./samples { every_matching }
+import ./samples { every_matching, three_by_three }
 
 fn rank(puzzle: Puzzle, matching: [Int?]) -> (Int, Int) {
   var pairs = 0, first_pairs = 0
@@ -33,12 +33,7 @@ fn expect_same_as_trying_everything(puzzle: Puzzle, hint: [Int?]) {
 }
 
 test "every puzzle of three parcels and three promises" {
-  for bits in 0..1 << 12 {
-    flags = List.filled_by(12, at => (bits >> at) % 2 == 1)
-    options = List.filled_by(3, parcel => positions_of(flags[parcel * 3..parcel * 3 + 3], true))
-    puzzle = Puzzle { options, goes_first: flags[9..], promise_count: 3 }
-    expect_same_as_trying_everything(puzzle, [])
-  }
+  for bits in 0..1 << 12 { expect_same_as_trying_everything(three_by_three(bits), []) }
 }
 
 test "larger puzzles, from any hint" (seed: u64) {

@@ -1,10 +1,4 @@
-import ./samples { every_matching }
-
-fn three_by_three(bits: Int) -> Puzzle {
-  flags = List.filled_by(12, at => (bits >> at) % 2 == 1)
-  options = List.filled_by(3, at => matching.positions_of(flags[at * 3..at * 3 + 3], true))
-  Puzzle { options, goes_first: flags[9..], promise_count: 3 }
-}
+import ./samples { every_matching, three_by_three }
 
 // Returns each leeway that has one thing fewer.
 fn narrower(leeway: Leeway) -> List<Leeway> {
