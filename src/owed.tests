@@ -1,9 +1,7 @@
 // These compare the printed sections with a model that tries every explanation.
-import ./missing { Patience }
 import ./model
 import ./printed { Report }
-import ./report
-import ./samples { january, parcel_of, promise_of }
+import ./samples { parcel_of, promise_of }
 
 fn model_with(others: [Text]) -> Text {
   var words = ""
@@ -49,7 +47,6 @@ test "each thanks that's owed is under its person and the right heading once, an
   lists = model.partly_thanked(model.any_shower(seed), seed)
   best = model.best_explanations(lists)
   wait = 8 + Int(seed % 11)
-  patience = Patience { today: january(20), days_in_the_mail: wait }
 
   var now = List<Text>(), later = List<Text>()
   for name in model.everyone.sorted() {
@@ -66,18 +63,17 @@ test "each thanks that's owed is under its person and the right heading once, an
   }
 
   if now.is_empty() { now.push("Nobody for now.") }
-  sections = Report(report.write(lists, patience, by_guest: true))
-  expect sections.under("Thank now") == now
-  expect sections.under("Wait to thank") == later
+  report = Report.of(lists, by_guest: true, today: 20, wait: wait)
+  expect report.under("Thank now") == now
+  expect report.under("Wait to thank") == later
 }
 
 test "someone who's only on the card of an uncertain parcel waits too" {
   parcels = [parcel_of("bib", ["Tim"]), Parcel { ..parcel_of("toy", ["Ann", "Tim"]), row: 3 }]
   promises = [promise_of("toy", ["Ann"]), promise_of("toy", ["Ann", "Bob"])]
   for (today, heading) in [(24, "Wait to thank"), (25, "Thank now")] {
-    patience = Patience { today: january(today), days_in_the_mail: 14 }
-    sections = Report(report.write(Lists(parcels, promises), patience, by_guest: true))
-    expect sections.under(heading) == ["Tim", "  gift (row 2)"]
+    report = Report.of(Lists(parcels, promises), by_guest: true, today: today, wait: 14)
+    expect report.under(heading) == ["Tim", "  gift (row 2)"]
   }
 }
 
@@ -95,7 +91,6 @@ test "thanks are to be checked just if some best explanation lacks that sender" 
     }
   }
 
-  patience = Patience { today: january(20), days_in_the_mail: 14 }
-  sections = Report(report.write(lists, patience, by_guest: true))
-  expect sections.under("Check these thanks") == expected
+  report = Report.of(lists, by_guest: true, wait: 14)
+  expect report.under("Check these thanks") == expected
 }

@@ -1,6 +1,9 @@
 // Reads the report on a drawn shower, as the parents would. Names come back sorted, in the model's
 // spelling, and as often as they were printed.
 import ./gifts { Lists, Parcel }
+import ./missing { Patience }
+import ./report
+import ./samples { january }
 import ./written { meant }
 
 pub type Report { sections: Map<Text, List<Text>> }
@@ -17,6 +20,11 @@ pub fn Report.new(text: Str) -> Report {
   }
 
   Report { sections }
+}
+
+// Writes the report without running the command. `today` is a day in January.
+pub fn Report.of(lists: Lists, by_guest: Bool = false, today: Int = 20, wait: Int = 7) -> Report {
+  Report(report.write(lists, Patience { today: january(today), days_in_the_mail: wait }, by_guest))
 }
 
 pub fn Report.under(self, heading: Str) -> List<Text> { @sections.get(heading) else [] }

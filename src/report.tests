@@ -1,48 +1,39 @@
 import ./gifts
 import ./model
 import ./printed { Asked, Report }
-import ./samples { january }
-
-const patience_on_the_20th = Patience { today: january(20), days_in_the_mail: 7 }
 
 test "every parcel is reported once, with the senders that the model allows" (seed: u64) {
   lists = model.small_shower(seed)
   best = model.best_explanations(lists)
-  parts = write(lists, patience_on_the_20th).split_text("\n\n").list()
-  thanked = parts[0].lines()
-  unsettled = (parts.first_where(part => part.starts_with("Sender not certain")) else "").lines()
-
+  report = Report.of(lists)
   for at, parcel in lists.parcels {
     answers = model.answers(lists, best, at)
-    [line] = (thanked + unsettled).filter(each => each.contains(parcel.gift))
-      else panic("a parcel has one line")
-    expect thanked.has(line) == (answers.size == 1 and answers != [[]])
-
-    choices = line.split_text("; or ").map(choice => names_in(choice))
-    expect choices.sorted() == answers.sorted()
+    [entry] = report.entries(parcel) else panic("a parcel has one line")
+    expect entry.is_thanked == (answers.size == 1 and answers != [[]])
+    expect entry.choices == answers.sorted()
   }
 }
 
 test "every promise that may not have come is reported" (seed: u64) {
   lists = model.small_shower(seed)
   best = model.best_explanations(lists)
-  lines = write(lists, patience_on_the_20th)
-    .split_text("\n\n")
-    .filter(part => part.starts_with("May be lost") or part.starts_with("Too soon to worry"))
-    .flat_map(part => part.lines().map(line => names_in(line)))
+  report = Report.of(lists)
+  listed = (report.missing("May be lost") + report.missing("Too soon to worry")).flat_map(
+    ((_, promises)) => promises.map(((senders, _)) => copy senders)
+  )
 
   var expected = List<List<Text>>()
   for index, promise in lists.promises {
     if best.any(explanation => not explanation.has(index)) { expected.push(promise.senders) }
   }
 
-  expect lines.filter(names => names.size > 0).sorted() == expected.sorted()
+  expect listed.sorted() == expected.sorted()
 }
 
 // These are too large for the model. They also show that the checks at run time pass real answers.
 test "a true story of a real shower's size has its senders in the report" (seed: u64) {
   story = model.true_story(seed, max_gifts: 60)
-  report = Report(write(story.lists, patience_on_the_20th))
+  report = Report.of(story.lists)
   for at, parcel in story.lists.parcels {
     [entry] = report.entries(parcel) else panic("a parcel has one line")
     expect entry.choices.has(story.sent_by[at])
@@ -69,13 +60,13 @@ fn answered(lists: Lists, report: Report, asked: Asked, truth: [Int?]) -> List<P
 }
 
 fn thanked_count(lists: Lists) -> Int {
-  report = Report(write(lists, patience_on_the_20th))
+  report = Report.of(lists)
   lists.parcels.count(parcel => report.thanks(parcel) is not none)
 }
 
 test "any answer that fits the lists adds as many gifts as the report says" (seed: u64) {
   lists = each(model.any_shower(seed), model.crowded_shower(seed))
-  before = Report(write(lists, patience_on_the_20th))
+  before = Report.of(lists)
   asked = before.question(lists.parcels) else return
   truths = model.fullest_explanations(lists)
   for parcels in Set.of(truths.map(truth => answered(lists, before, asked, truth))) {
@@ -87,11 +78,11 @@ test "once an answer is written down, the guest is only beside the parcels that 
   seed: u64,
 ) {
   lists = each(model.any_shower(seed), model.crowded_shower(seed))
-  before = Report(write(lists, patience_on_the_20th))
+  before = Report.of(lists)
   asked = before.question(lists.parcels) else return
   truths = model.fullest_explanations(lists)
   for parcels in Set.of(truths.map(truth => answered(lists, before, asked, truth))) {
-    report = Report(write(model.with_parcels(lists, parcels), patience_on_the_20th))
+    report = Report.of(model.with_parcels(lists, parcels))
     for at in asked.parcels {
       for names in report.entries(parcels[at])[0].choices {
         expect names.has(asked.guest) == parcels[at].card.has(asked.guest)
@@ -122,13 +113,13 @@ test "whoever a guest says sent a parcel, following the report thanks just them"
   by_guest: Bool,
 ) {
   for lists in [model.any_shower(seed), model.crowded_shower(seed)] {
-    report = Report(write(lists, patience_on_the_20th, by_guest))
+    report = Report.of(lists, by_guest)
     for (guest, asked) in report.round(lists.parcels) {
       at = asked[Int(seed % u64(asked.size))]
       for senders in conceivable_senders(lists.parcels[at], guest) {
         var parcels = copy lists.parcels
         parcels[at] = report.with_yes(lists, parcels[at], guest, senders)
-        after = Report(write(model.with_parcels(lists, parcels), patience_on_the_20th))
+        after = Report.of(model.with_parcels(lists, parcels))
         expect after.thanks(parcels[at]) == senders.sorted()
       }
     }
@@ -140,7 +131,7 @@ test "the line about groups follows the one for a yes, just if someone who's ask
   by_guest: Bool,
 ) {
   for lists in [model.any_shower(seed), model.crowded_shower(seed)] {
-    report = Report(write(lists, patience_on_the_20th, by_guest))
+    report = Report.of(lists, by_guest)
     questions = report.round(lists.parcels)
     is_in_group = questions.any(((guest, _)) => {
       lists.promises.any(promise => promise.senders.has(guest) and promise.senders != [guest])
@@ -156,14 +147,4 @@ test "the line about groups follows the one for a yes, just if someone who's ask
       )
     }
   }
-}
-
-// Returns the names in sorted order, as often as they appear.
-fn names_in(text: Str) -> List<Text> {
-  var names = List<Text>()
-  for name in model.everyone.sorted() {
-    for _ in 0..text.count(name) { names.push(name) }
-  }
-
-  names
 }

@@ -1,14 +1,8 @@
 import ./deduction
 import ./gifts { Parcel }
-import ./missing { Patience }
 import ./model
 import ./printed { Report }
-import ./report
-import ./samples { january, parcel_of, promise_of }
-
-fn report_on(lists: Lists, by_guest: Bool = true) -> Report {
-  Report(report.write(lists, Patience { today: january(20), days_in_the_mail: 7 }, by_guest))
-}
+import ./samples { parcel_of, promise_of }
 
 fn tells_all_apart(guests: [Text], choices: [List<Text>]) -> Bool {
   choices.all(one => choices.all(other => {
@@ -39,10 +33,10 @@ fn model_round(lists: Lists) -> List<(Text, List<Int>)> {
 test "a round has the guests and parcels that a model gives" (seed: u64) {
   for lists in [model.any_shower(seed), model.crowded_shower(seed)] {
     expected = model_round(lists)
-    expect report_on(lists).round(lists.parcels) == expected
+    report = Report.of(lists, by_guest: true)
+    expect report.round(lists.parcels) == expected
     if expected.is_empty() {
-      expect report_on(lists).under("Ask next")
-        == report_on(lists, by_guest: false).under("Ask next")
+      expect report.under("Ask next") == Report.of(lists).under("Ask next")
     }
   }
 }
@@ -69,7 +63,7 @@ fn answered(lists: Lists, before: Report, truth: [Int?]) -> List<Parcel> {
 }
 
 fn expect_no_choice(lists: Lists) {
-  after = report_on(lists)
+  after = Report.of(lists, by_guest: true)
   for parcel in lists.parcels {
     expect after.entries(parcel).all(entry => entry.choices == [[]])
   }
@@ -77,7 +71,7 @@ fn expect_no_choice(lists: Lists) {
 
 test "a round's answers leave no choice, whichever best explanation they agree with" (seed: u64) {
   for lists in [model.any_shower(seed), model.crowded_shower(seed)] {
-    before = report_on(lists)
+    before = Report.of(lists, by_guest: true)
     truths = model.best_explanations(lists)
     for parcels in Set.of(truths.map(truth => answered(lists, before, truth))) {
       expect_no_choice(model.with_parcels(lists, parcels))
@@ -87,7 +81,7 @@ test "a round's answers leave no choice, whichever best explanation they agree w
 
 test "one round settles a shower of a real size" (seed: u64) {
   lists = model.true_story(seed, max_gifts: 40).lists
-  before = report_on(lists)
+  before = Report.of(lists, by_guest: true)
   parcels = answered(lists, before, deduction.deduce(lists).explanation)
   expect_no_choice(model.with_parcels(lists, parcels))
 }
