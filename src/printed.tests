@@ -2,6 +2,7 @@
 // spelling, and as often as they were printed.
 import ./gifts { Lists, Parcel }
 import ./missing { Patience }
+import ./model
 import ./report
 import ./samples { january }
 import ./written { meant }
@@ -87,7 +88,7 @@ pub fn Report.missing(self, heading: Str) -> List<Missing> {
 
 fn first_number(words: Str) -> Int { words.cut(' ').0.to_int() else panic("it begins with one") }
 
-pub data Asked { guest: Text, parcels: List<Int>, gain: Int, wants_each_no: Bool }
+pub data Asked { guest: Text, parcels: List<Int>, gain: Int }
 
 // Returns none unless the question is about who sent some of these parcels.
 pub fn Report.question(self, parcels: [Parcel]) -> Asked? {
@@ -99,7 +100,6 @@ pub fn Report.question(self, parcels: [Parcel]) -> Asked? {
     guest: meant(lines[0].cut(':').0),
     parcels: lines.filter_map(line => parcels.find_where(parcel => line == "  {label(parcel)}")),
     gain: first_number(gain),
-    wants_each_no: lines.any(line => line.starts_with("For each no")),
   }
 }
 
@@ -135,4 +135,37 @@ pub fn Report.with_yes(
   }
 
   parcel
+}
+
+// Returns true if the lines under "Ask next" want the guest's noes even when there's also a yes.
+fn Report.wants_each_no(self, lists: Lists, guest: Text) -> Bool {
+  lines = @under("Ask next")
+  if lines.any(line => line.ends_with("unless they said yes to their only gift.")) {
+    return lists.promises.count(promise => promise.senders.has(guest)) > 1
+  }
+
+  lines.any(line => line.starts_with("For each no"))
+}
+
+// Returns the parcels with the answer of each guest who's asked written in as the report says, if
+// `truth` is what happened.
+pub fn Report.answered(self, lists: Lists, truth: [Int?]) -> List<Parcel> {
+  var parcels = copy lists.parcels
+  for (guest, asked) in @round(lists.parcels) {
+    var noes = List<Int>()
+    for at in asked {
+      [senders] = model.answers(lists, [truth], at) else panic("one explanation gives one answer")
+      if senders.has(guest) {
+        parcels[at] = @with_yes(lists, parcels[at], guest, senders)
+      } else {
+        noes.push(at)
+      }
+    }
+
+    if noes == asked or @wants_each_no(lists, guest) {
+      for at in noes { parcels[at].not_from.push(guest) }
+    }
+  }
+
+  parcels
 }

@@ -1,6 +1,6 @@
 import ./gifts
 import ./model
-import ./printed { Asked, Report }
+import ./printed { Report }
 
 test "every parcel is reported once, with the senders that the model allows" (seed: u64) {
   lists = model.small_shower(seed)
@@ -40,25 +40,6 @@ test "a true story of a real shower's size has its senders in the report" (seed:
   }
 }
 
-// Follows the report's instructions for writing down an answer, which may be a yes to several.
-fn answered(lists: Lists, report: Report, asked: Asked, truth: [Int?]) -> List<Parcel> {
-  var parcels = copy lists.parcels
-  for at in asked.parcels {
-    [senders] = model.answers(lists, [truth], at) else panic("one explanation gives one answer")
-    if senders.has(asked.guest) {
-      parcels[at] = report.with_yes(lists, parcels[at], asked.guest, senders)
-    }
-  }
-
-  if asked.wants_each_no or parcels == lists.parcels {
-    for at in asked.parcels {
-      if not parcels[at].card.has(asked.guest) { parcels[at].not_from.push(asked.guest) }
-    }
-  }
-
-  parcels
-}
-
 fn thanked_count(lists: Lists) -> Int {
   report = Report.of(lists)
   lists.parcels.count(parcel => report.thanks(parcel) is not none)
@@ -69,7 +50,7 @@ test "any answer that fits the lists adds as many gifts as the report says" (see
   before = Report.of(lists)
   asked = before.question(lists.parcels) else return
   truths = model.fullest_explanations(lists)
-  for parcels in Set.of(truths.map(truth => answered(lists, before, asked, truth))) {
+  for parcels in Set.of(truths.map(truth => before.answered(lists, truth))) {
     expect thanked_count(model.with_parcels(lists, parcels)) >= thanked_count(lists) + asked.gain
   }
 }
@@ -81,7 +62,7 @@ test "once an answer is written down, the guest is only beside the parcels that 
   before = Report.of(lists)
   asked = before.question(lists.parcels) else return
   truths = model.fullest_explanations(lists)
-  for parcels in Set.of(truths.map(truth => answered(lists, before, asked, truth))) {
+  for parcels in Set.of(truths.map(truth => before.answered(lists, truth))) {
     report = Report.of(model.with_parcels(lists, parcels))
     for at in asked.parcels {
       for names in report.entries(parcels[at])[0].choices {

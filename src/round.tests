@@ -1,5 +1,4 @@
 import ./deduction
-import ./gifts { Parcel }
 import ./model
 import ./printed { Report }
 import ./samples { parcel_of, promise_of }
@@ -41,27 +40,6 @@ test "a round has the guests and parcels that a model gives" (seed: u64) {
   }
 }
 
-// Follows the lines at the end of a round, if `truth` is what happened.
-fn answered(lists: Lists, before: Report, truth: [Int?]) -> List<Parcel> {
-  var parcels = copy lists.parcels
-  for (guest, asked) in before.round(lists.parcels) {
-    var noes = List<Int>()
-    for at in asked {
-      if truth[at] is some(index) and lists.promises[index].senders.has(guest) {
-        parcels[at] = before.with_yes(lists, parcels[at], guest, lists.promises[index].senders)
-      } else {
-        noes.push(at)
-      }
-    }
-
-    has_one_gift = lists.promises.count(promise => promise.senders.has(guest)) == 1
-    if has_one_gift and noes != asked { continue }
-    for at in noes { parcels[at].not_from.push(guest) }
-  }
-
-  parcels
-}
-
 fn expect_no_choice(lists: Lists) {
   after = Report.of(lists, by_guest: true)
   for parcel in lists.parcels {
@@ -73,7 +51,7 @@ test "a round's answers leave no choice, whichever best explanation they agree w
   for lists in [model.any_shower(seed), model.crowded_shower(seed)] {
     before = Report.of(lists, by_guest: true)
     truths = model.best_explanations(lists)
-    for parcels in Set.of(truths.map(truth => answered(lists, before, truth))) {
+    for parcels in Set.of(truths.map(truth => before.answered(lists, truth))) {
       expect_no_choice(model.with_parcels(lists, parcels))
     }
   }
@@ -82,7 +60,7 @@ test "a round's answers leave no choice, whichever best explanation they agree w
 test "one round settles a shower of a real size" (seed: u64) {
   lists = model.true_story(seed, max_gifts: 40).lists
   before = Report.of(lists, by_guest: true)
-  parcels = answered(lists, before, deduction.deduce(lists).explanation)
+  parcels = before.answered(lists, deduction.deduce(lists).explanation)
   expect_no_choice(model.with_parcels(lists, parcels))
 }
 
