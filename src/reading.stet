@@ -3,6 +3,7 @@ import time { Date }
 import ./gifts { Mailing, Parcel, Promise }
 import ./groups { Gathering }
 import ./sheet { Columns, Row }
+import ./spelling
 
 const parcel_columns = Columns {
   required: ["gift", "arrived"],
@@ -23,7 +24,7 @@ pub type Reader { spellings: Map<(Kind, Text), Text> }
 type Kind = name | category | shop | group
 
 // This is for claims, and is only optional because a proof can't know that it returns.
-fn key_of(word: Str) -> Text? { sheet.key(word) }
+fn key_of(word: Str) -> Text? { spelling.key(word) }
 
 spec fn is_same_word(a: Text, b: Text) -> Bool { key_of(a) is not none and key_of(a) == key_of(b) }
 
@@ -62,7 +63,7 @@ pub fn Reader.new() -> Reader { Reader { spellings: Map() } }
 fn Reader.spell(edit self, kind: Kind, word: Str) -> Text {
   claim is_same_word(result, word) and if kind == :name { @knows(result) }
 
-  @spellings.get_or_insert((kind, sheet.key(word)), word)
+  @spellings.get_or_insert((kind, spelling.key(word)), word)
 }
 
 spec fn is_word_in(row: Row, column: Str, word: Text?) -> Bool {

@@ -6,7 +6,7 @@ import ./outline { Outline, Thanks }
 import ./owed { ByGuest, Debt }
 import ./question { Question }
 import ./round
-import ./sheet
+import ./spelling
 
 // Writes "Ann", "Ann and Bob" or "Ann, Bob and Cy".
 fn in_words(names: [Text]) -> Text {
@@ -51,7 +51,7 @@ fn thank_you_lines(lists: Lists, thanked: [Thanks]) -> List<Text> {
 fn lines_by_person(entries: [(Text, Text)]) -> List<Text> {
   by_name = entries.group_by(entry => copy entry.0)
   var lines = List<Text>()
-  for name in sheet.sorted_names(by_name.keys()) {
+  for name in spelling.sorted_names(by_name.keys()) {
     lines.push(name)
     for (_, line) in by_name[name] { lines.push("  {line}") }
   }

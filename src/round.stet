@@ -6,7 +6,7 @@ import ./deduction { Findings, hides_nothing }
 import ./explanations { disagree_on, is_best, is_explanation }
 import ./gifts { Lists }
 import ./matching { Leeway }
-import ./sheet
+import ./spelling
 
 // These guests may have sent each of these parcels. Many parcels share their choices, so going
 // parcel by parcel would repeat most of the work.
@@ -193,7 +193,7 @@ pub fn guests_to_ask(lists: Lists, leeway: Leeway) -> List<Text> {
 
   choices = all_choices(lists, leeway)
   spec all = choices
-  asked = without_the_needless(choices, sheet.sorted_names(lists.guests.keys()))
+  asked = without_the_needless(choices, spelling.sorted_names(lists.guests.keys()))
   prove every one: List<Int?> {
     every other: List<Int?> {
       every at in 0..lists.parcels.size {

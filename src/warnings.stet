@@ -4,7 +4,7 @@ import text_search
 import unicode
 import ./gifts { Lists, Parcel, Promise }
 import ./groups
-import ./sheet
+import ./spelling { key }
 
 // Returns what's left of each after the start that they share.
 fn endings(a: [Char], b: [Char]) -> ([Char], [Char]) {
@@ -45,7 +45,7 @@ fn is_one_letter_apart(a: [Char], b: [Char]) -> Bool {
 
 fn words_in(text: Str) -> List<Text> {
   unicode
-    .split_where(sheet.key(text), char => char.is_space() or unicode.is_punctuation_or_symbol(char))
+    .split_where(key(text), char => char.is_space() or unicode.is_punctuation_or_symbol(char))
     .filter_map(word => if word.is_empty() { none } else { "{word}" })
 }
 
@@ -113,10 +113,9 @@ fn spelling_warnings(lists: Lists) -> List<Text> {
 // A couple may be written as one guest, but then a partner who's also listed alone is thanked
 // twice.
 fn joint_name_warning(name: Str, guests: [Text]) -> Text? {
-  parts =
-    sheet.key(name).replace(" and ", ",").replace("&", ",").split(',').map(part => sheet.key(part))
+  parts = key(name).replace(" and ", ",").replace("&", ",").split(',').map(part => key(part))
   if parts.size < 2 { return none }
-  partner = try guests.first_where(guest => parts.has(sheet.key(guest)))
+  partner = try guests.first_where(guest => parts.has(key(guest)))
   "\"{name}\" counts as one guest, and \"{partner}\" as another. Put semicolons between names"
 }
 
@@ -153,7 +152,7 @@ fn group_warning(promise: Promise, earlier: [Promise]) -> Text? {
 
 fn split_group_warnings(promises: [Promise]) -> List<Text> {
   names = promises.filter_map(promise => promise.group)
-  keys = names.map(name => sheet.key(name).char_list())
+  keys = names.map(name => key(name).char_list())
   alike_pairs(keys, (a, b) => is_one_letter_apart(a, b)).map(((a, b)) => {
     "\"{names[a]}\" and \"{names[b]}\" are two groups. If that's one gift, use one name"
   })
