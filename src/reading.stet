@@ -2,18 +2,34 @@
 import time { Date }
 import ./gifts { Mailing, Parcel, Promise }
 import ./groups { Gathering }
-import ./sheet { Columns, Row }
+import ./sheet { Column, Row }
 import ./spelling
 
-const parcel_columns = Columns {
-  required: ["gift", "arrived"],
-  optional: ["category", "shop", "postmark", "from", "not from", "thanked", "notes"],
-}
+const parcel_columns: List<Column> = [
+  Column { name: "gift", content: :as_written, is_required: true },
+  Column { name: "arrived", is_required: true },
+  Column { name: "category" },
+  Column { name: "shop" },
+  Column { name: "postmark" },
+  Column { name: "from" },
+  Column { name: "not from" },
+  Column {
+    name: "thanked",
+    content: :not_yes_or_no("\"thanked\" needs the names of those who've been thanked"),
+    makes_a_row_count: false,  // The report has to be the same without these names.
+  },
+  Column { name: "notes" },
+]
 
-const promise_columns = Columns {
-  required: ["from"],
-  optional: ["category", "shop", "mailed", "group", "notes"],
-}
+const promise_columns: List<Column> = [
+  Column { name: "from", is_required: true },
+  Column { name: "category" },
+  Column { name: "shop" },
+  Column { name: "mailed" },
+  // Every row with a yes would become the same gift.
+  Column { name: "group", content: :not_yes_or_no("a group needs a name of its own") },
+  Column { name: "notes" },
+]
 
 // Gives each name, category, shop and group the spelling that it had first, so that "ann" is "Ann".
 // Both sheets have to be read by the same Reader.
@@ -149,10 +165,7 @@ fn Reader.parcel(edit self, row: Row, today: Date) -> Parcel {
   claim if succeeds { is_parcel_in(row, result) and result.arrived <= today }
   claim if succeeds { @knows_all(result.card) }
 
-  if row.items("thanked").first_where(item => sheet.says_yes(item)) is some(yes) {
-    fail row.mistake("\"thanked\" needs the names of those who've been thanked, not \"{yes}\"")
-  }
-
+  row.refuse_a_yes()
   gift = row.text("gift")
   if gift.is_empty() { fail row.mistake("\"gift\" has to say what came") }
 
@@ -204,11 +217,7 @@ fn Reader.promise(edit self, row: Row) -> Promise {
   prove are_same_words(senders, row.items("from"))
   prove @knows_all(senders)
   if senders.is_empty() { fail row.mistake("\"from\" needs a name") }
-
-  // Every row with a yes would become the same gift.
-  if row.items("group").first_where(item => sheet.says_yes(item)) is some(yes) {
-    fail row.mistake("a group needs a name of its own, not \"{yes}\"")
-  }
+  row.refuse_a_yes()
 
   Promise {
     senders,

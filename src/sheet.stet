@@ -5,9 +5,23 @@ import ./spelling { bare_key, tidy }
 // `row` is the number that a spreadsheet shows.
 pub data Mistake { row: Size, message: Text }
 
-pub data Columns { required: List<Text>, optional: List<Text> }
+pub type Content =
+  | as_written  // Even "?" says something here.
+  | items       // An item that only says "I don't know" is left out.
+  // These are items too, under a heading that some people take for a question. Their no is a blank,
+  // and their yes is refused with this advice.
+  | not_yes_or_no(advice: Text)
 
-pub type Row { pub readonly number: Size, cells: Map<Text, Text> }
+pub data Column {
+  name: Text,
+  content: Content = :items,
+  is_required: Bool = false,
+  makes_a_row_count: Bool = true,  // If not, a row with nothing else in it is skipped.
+}
+
+type Cell { text: Text, content: Content }
+
+pub type Row { pub readonly number: Size, cells: Map<Text, Cell> }
 
 // People write these where they could have left a cell blank.
 const words_for_blank: List<Text> = [
@@ -16,36 +30,39 @@ const words_for_blank: List<Text> = [
 
 const item_separators = ascii_set(";\n")
 
-pub fn says_yes(text: Str) -> Bool { bare_key(text) is "yes" | "true" }
-
-fn says_something(column: Str, text: Str) -> Bool {
-  word = bare_key(text)
-
-  // Some people read these headings as "is it a group gift?" and "have we thanked them?".
-  if column is "group" | "thanked" and word is "no" | "false" { return false }
+fn Cell.says_something(self, item: Str) -> Bool {
+  word = bare_key(item)
+  if @content is :not_yes_or_no(_) and word is "no" | "false" { return false }
   not words_for_blank.has(word)
 }
 
-fn items_in(column: Str, cell: Str) -> List<Text> {
-  cell.split_in(item_separators)
-    .map(item => tidy(item))
-    .filter(item => says_something(column, item))
+fn Cell.items(self) -> List<Text> {
+  @text.split_in(item_separators).map(item => tidy(item)).filter(item => @says_something(item))
 }
 
-fn is_blank_row(cells: [Text], header: [Text]) -> Bool {
-  for at, cell in cells {
-    // Even "?" is taken as written under "gift", or under no heading.
-    column = header.get(at) else ""
-    is_blank = if column is "gift" | "" {
-      tidy(cell).is_empty()
-    } else if column == "thanked" {
-      // Names here can't make a row count, since the report has to be the same without them.
-      not items_in(column, cell).any(item => says_yes(item))
+fn Cell.is_blank(self) -> Bool {
+  if @content is :as_written { tidy(@text).is_empty() } else { @items().is_empty() }
+}
+
+// Returns the message, if the cell has a yes where its column takes none.
+fn Cell.complaint(self) -> Text? {
+  :not_yes_or_no(advice) = @content else return none
+  yes = try @items().first_where(item => bare_key(item) is "yes" | "true")
+  "{advice}, not \"{yes}\""
+}
+
+// `header` has none for a column with no heading, where anything at all makes the row count.
+fn is_blank_row(texts: [Text], header: [Column?]) -> Bool {
+  for at, text in texts {
+    column = (header.get(at) else none) else Column { name: "", content: :as_written }
+    cell = Cell { text, content: column.content }
+    counts = if column.makes_a_row_count {
+      not cell.is_blank()
     } else {
-      items_in(column, cell).is_empty()
+      cell.complaint() is not none
     }
 
-    if not is_blank { return false }
+    if counts { return false }
   }
 
   true
@@ -54,10 +71,13 @@ fn is_blank_row(cells: [Text], header: [Text]) -> Bool {
 pub fn Row.mistake(self, take message: Text) -> Mistake { Mistake { row: @number, message } }
 
 // Returns the cell's text as it's written, which is empty if the column is missing.
-pub fn Row.text(self, column: Str) -> Text { tidy(@cells.get(column) else "") }
+pub fn Row.text(self, column: Str) -> Text { tidy(@cells.get(column)?.text else "") }
 
 // Returns the items in a cell, which has a semicolon or a line break between them.
-pub fn Row.items(self, column: Str) -> List<Text> { items_in(column, @cells.get(column) else "") }
+pub fn Row.items(self, column: Str) -> List<Text> {
+  cell = @cells.get(column) else return []
+  cell.items()
+}
 
 // Returns the cell's only item, or none if it's blank.
 pub fn Row.item(self, column: Str) -> Text? {
@@ -69,10 +89,17 @@ pub fn Row.item(self, column: Str) -> Text? {
   try items.first()
 }
 
+// `read` leaves this to its caller, who decides which of a row's mistakes is reported first.
+pub fn Row.refuse_a_yes(self) {
+  for _, cell in @cells {
+    if cell.complaint() is some(message) { fail @mistake(message) }
+  }
+}
+
 // A misspelled column would lose its clues and change the answers, so an unknown one is refused.
-fn read_header(cells: [Text], row: Size, columns: Columns) -> List<Text> {
+fn read_header(cells: [Text], row: Size, columns: [Column]) -> List<Column?> {
   names = cells.map(cell => spelling.key(cell))
-  known = columns.required + columns.optional
+  known = columns.map(column => copy column.name)
   for at, name in names {
     if name.is_empty() { continue }
     if not known.has(name) {
@@ -85,19 +112,19 @@ fn read_header(cells: [Text], row: Size, columns: Columns) -> List<Text> {
     }
   }
 
-  if columns.required.first_where(name => not names.has(name)) is some(name) {
-    fail Mistake { row, message: "the column \"{name}\" is missing" }
+  if columns.first_where(each => each.is_required and not names.has(each.name)) is some(column) {
+    fail Mistake { row, message: "the column \"{column.name}\" is missing" }
   }
 
-  names
+  names.map(name => copy columns.first_where(column => column.name == name))
 }
 
-fn read_row(cells: [Text], number: Size, header: [Text]) -> Row {
+fn read_row(cells: [Text], number: Size, header: [Column?]) -> Row {
   advice = "Put quotes around a cell that has a comma"
   var row = Row { number, cells: Map() }
   for at, cell in cells {
-    if header.get(at) is some(name) and not name.is_empty() {
-      row.cells[name] = cell
+    if header.get(at) is some(some(column)) {
+      row.cells[column.name] = Cell { text: cell, content: column.content }
     } else if not tidy(cell).is_empty() {
       fail row.mistake("\"{tidy(cell)}\" is under no heading. {advice}")
     }
@@ -112,10 +139,10 @@ fn read_row(cells: [Text], number: Size, header: [Text]) -> Row {
 }
 
 // Returns the rows below the header, apart from the blank ones.
-pub fn read(text: Str, columns: Columns) -> List<Row> fails Mistake {
+pub fn read(text: Str, columns: [Column]) -> List<Row> fails Mistake {
   // Only the header decides on the separator, since other cells may have semicolons between names.
   separator = csv.guess_separator(text.lines().first_where(line => not line.is_blank()) else "")
-  var reader = csv.reader(text, separator), header: List<Text>? = none, rows = List<Row>()
+  var reader = csv.reader(text, separator), header: List<Column?>? = none, rows = List<Row>()
   loop {
     has_row = reader.next() catch e {
       fail Mistake { row: reader.row_number, message: "{e.kind.message()}" }
@@ -124,8 +151,8 @@ pub fn read(text: Str, columns: Columns) -> List<Row> fails Mistake {
     if not has_row { break }
     if is_blank_row(reader.row, header else []) { continue }
 
-    if header is some(names) {
-      rows.push(read_row(reader.row, reader.row_number, names))
+    if header is some(headings) {
+      rows.push(read_row(reader.row, reader.row_number, headings))
     } else {
       header = read_header(reader.row, reader.row_number, columns)
     }

@@ -1,5 +1,5 @@
 fn rows_of(text: Str) -> List<Row> {
-  read(text, Columns { required: ["from"], optional: ["shop"] })
+  read(text, [Column { name: "from", is_required: true }, Column { name: "shop" }])
 }
 
 fn complaint(text: Str) -> Text {
@@ -34,6 +34,19 @@ test "anything else is taken as written" {
   expect rows_of("from\n{word}")[0].items("from") == [word]
 }
 
+test "a column's rules come from the caller, whatever it's called" {
+  columns = [
+    Column { name: "a", content: :as_written },
+    Column { name: "b", content: :not_yes_or_no("give a name"), makes_a_row_count: false },
+    Column { name: "group" },
+  ]
+  rows = read("a,b,group\n?,No,no\n,Ann,?\n,,yes\n,Yes!,\n", columns)
+  expect rows.map(row => row.number) == [2, 4, 5]
+  expect rows[0].items("b").is_empty() and rows[0].items("group") == ["no"]
+  expect rows[1].refuse_a_yes() succeeds
+  expect rows[2].refuse_a_yes() fails Mistake { row: 5, message: `give a name, not "Yes!"` }
+}
+
 test "a cell can't send control codes to the terminal" {
   expect rows_of("from\nAnn  \u{1b}[2J")[0].text("from") == "Ann \u{fffd}[2J"
 }
@@ -60,8 +73,9 @@ test "a full row is never read with its cells under the wrong headings" (
   position: u8,
 ) {
   separator = each(",", ";", "\t", "|")
-  columns = Columns { required: ["a", "b", "c", "d"], optional: [] }
-  header = columns.required.join(separator)
+  names = ["a", "b", "c", "d"]
+  columns = names.map(name => Column { name, is_required: true })
+  header = names.join(separator)
   line = are_filled.map(is_filled => if is_filled { "word" } else { "" }).join(separator)
   expect read("{header}\n{line}\n", columns).size == Int(are_filled.has(true))
 
