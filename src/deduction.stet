@@ -11,7 +11,7 @@ import ./prices
 pub type Verdict =
   | on_card       // The card names all of its senders.
   | deduced(Int)  // It's from the senders of this promise, and anyone else on its card.
-  | open          // More than one answer is possible.
+  | open          // It has more than one choice of senders.
   | mystery       // It has no card, and no promise is left for it.
 
 pub data Findings {

@@ -53,11 +53,11 @@ test "matches a model that tries every explanation" (seed: u64) {
   findings = deduce(lists)
   best = model.best_explanations(lists)
   for at, parcel in lists.parcels {
-    answers = model.answers(lists, best, at)
+    choices = model.choices(lists, best, at)
     thanked = thanks(parcel, lists.promises, findings.verdicts[at])
-    expect (findings.verdicts[at] is :open) == (answers.size > 1)
-    expect (findings.verdicts[at] is :mystery) == (answers == [[]])
-    if thanked is some(names) { expect answers == [names.sorted()] }
+    expect (findings.verdicts[at] is :open) == (choices.size > 1)
+    expect (findings.verdicts[at] is :mystery) == (choices == [[]])
+    if thanked is some(names) { expect choices == [names.sorted()] }
 
     for index in 0..lists.promises.size {
       expect findings.leeway.possible[at].has(index) == best.any(each => each[at] == index)

@@ -2,7 +2,7 @@ import ./deduction
 import ./model
 
 // The claim would hold of a check that refused everything, so this tries both answers.
-test "it confirms just the parcels for which the model has several answers" (seed: u64) {
+test "it confirms just the parcels for which the model has several choices" (seed: u64) {
   lists = model.any_shower(seed)
   best = model.best_explanations(lists)
   puzzle = deduction.whole_puzzle(lists)
@@ -10,6 +10,6 @@ test "it confirms just the parcels for which the model has several answers" (see
   found = best[Int(seed % 101) % best.size]
   for at in 0..lists.parcels.size {
     expect confirms_doubt(lists, puzzle, found, leeway, at)
-      == (model.answers(lists, best, at).size > 1)
+      == (model.choices(lists, best, at).size > 1)
   }
 }

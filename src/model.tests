@@ -188,8 +188,8 @@ pub fn best_explanations(lists: Lists) -> List<List<Int?>> {
   ranked.filter(pair => pair.0 == top).map(pair => copy pair.1)
 }
 
-// Returns each different answer to who sent a parcel, as sorted names. An empty one is a stranger.
-pub fn answers(lists: Lists, best: [List<Int?>], at: Int) -> List<List<Text>> {
+// Returns each different choice of senders for a parcel, sorted. An empty one is a stranger.
+pub fn choices(lists: Lists, best: [List<Int?>], at: Int) -> List<List<Text>> {
   Set.of(best.map(explanation => {
     var names = Set.of(lists.parcels[at].card)
     if explanation[at] is some(index) { names.extend(lists.promises[index].senders) }

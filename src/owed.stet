@@ -11,9 +11,9 @@ import ./outline { Outline, Thanks, has_no_repeats }
 pub data Debt { name: Text, at: Int, others: List<Text>, is_deduced: Bool }
 
 // This person was thanked for the parcel at `at`, but may not have sent it.
-pub data Slip { name: Text, at: Int }
+pub data DoubtfulThanks { name: Text, at: Int }
 
-pub data ByGuest { thank_now: List<Debt>, thank_later: List<Debt>, to_check: List<Slip> }
+pub data ByGuest { thank_now: List<Debt>, thank_later: List<Debt>, to_check: List<DoubtfulThanks> }
 
 spec fn was_thanked(parcels: [Parcel], name: Text, at: Int) -> Bool {
   parcels.get(at) is some(parcel) and parcel.already_thanked.has(name)
@@ -74,7 +74,7 @@ spec fn may_have_sent(lists: Lists, leeway: Leeway, parcels: [Int], name: Text) 
   any at in parcels { is_in_a_choice(lists, leeway, at, name) }
 }
 
-fn possible_senders(lists: Lists, leeway: Leeway, parcels: [Int]) -> Set<Text> {
+fn everyone_in_a_choice(lists: Lists, leeway: Leeway, parcels: [Int]) -> Set<Text> {
   claim every name: Text {
     result.has(name) == may_have_sent(lists, leeway, parcels, name)
   }
@@ -130,29 +130,29 @@ fn kept_waiting_too_long(parcels: [Parcel], debts: [Debt], patience: Patience) -
   names
 }
 
-spec fn is_slip(lists: Lists, leeway: Leeway, slip: Slip) -> Bool {
-  was_thanked(lists.parcels, slip.name, slip.at)
-    and not is_in_every_choice(lists, leeway, slip.at, slip.name)
+spec fn is_doubtful(lists: Lists, leeway: Leeway, thanks: DoubtfulThanks) -> Bool {
+  was_thanked(lists.parcels, thanks.name, thanks.at)
+    and not is_in_every_choice(lists, leeway, thanks.at, thanks.name)
 }
 
 // Every choice for a settled parcel has just its thanks, and a mystery's only choice has nobody.
-fn slips_for(lists: Lists, leeway: Leeway, at: Int) -> List<Slip> {
-  claim every slip: Slip {
-    result.has(slip) == (slip.at == at and is_slip(lists, leeway, slip))
+fn doubtful_thanks_for(lists: Lists, leeway: Leeway, at: Int) -> List<DoubtfulThanks> {
+  claim every thanks: DoubtfulThanks {
+    result.has(thanks) == (thanks.at == at and is_doubtful(lists, leeway, thanks))
   }
 
   choices = deduction.choices(lists, leeway, at)
   lists.parcels[at].already_thanked
     .filter(name => not choices.all(choice => choice.has(name)))
-    .map(name => Slip { name, at })
+    .map(name => DoubtfulThanks { name, at })
 }
 
-fn all_slips(lists: Lists, leeway: Leeway) -> List<Slip> {
-  claim every slip: Slip { result.has(slip) == is_slip(lists, leeway, slip) }
+fn all_doubtful_thanks(lists: Lists, leeway: Leeway) -> List<DoubtfulThanks> {
+  claim every thanks: DoubtfulThanks { result.has(thanks) == is_doubtful(lists, leeway, thanks) }
 
-  var slips = List<Slip>()
-  for at in 0..lists.parcels.size { slips.append(slips_for(lists, leeway, at)) }
-  slips
+  var doubtful = List<DoubtfulThanks>()
+  for at in 0..lists.parcels.size { doubtful.append(doubtful_thanks_for(lists, leeway, at)) }
+  doubtful
 }
 
 pub fn ByGuest.new(lists: Lists, outline: Outline, patience: Patience) -> ByGuest {
@@ -185,8 +185,8 @@ pub fn ByGuest.new(lists: Lists, outline: Outline, patience: Patience) -> ByGues
     }
   }
 
-  claim every slip: Slip {
-    result.to_check.has(slip) == is_slip(lists, outline.findings.leeway, slip)
+  claim every thanks: DoubtfulThanks {
+    result.to_check.has(thanks) == is_doubtful(lists, outline.findings.leeway, thanks)
   }
 
   // Whichever best explanation is true, no thanks to the wrong person goes unnoticed.
@@ -196,19 +196,19 @@ pub fn ByGuest.new(lists: Lists, outline: Outline, patience: Patience) -> ByGues
         if is_best(lists, pairs)
             and not parcel.card.has(name)
             and not has_sender(lists, pairs, at, name) {
-          result.to_check.has(Slip { name, at })
+          result.to_check.has(DoubtfulThanks { name, at })
         }
       }
     }
   }
 
   debts = all_debts(lists.parcels, outline.thanked)
-  waiting = possible_senders(lists, outline.findings.leeway, outline.unsettled)
+  waiting = everyone_in_a_choice(lists, outline.findings.leeway, outline.unsettled)
     .union(guests_in(lists, outline.on_the_way))
     .difference(kept_waiting_too_long(lists.parcels, debts, patience))
   ByGuest {
     thank_now: debts.filter(debt => not waiting.has(debt.name)),
     thank_later: debts.filter(debt => waiting.has(debt.name)),
-    to_check: all_slips(lists, outline.findings.leeway),
+    to_check: all_doubtful_thanks(lists, outline.findings.leeway),
   }
 }

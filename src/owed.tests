@@ -17,7 +17,7 @@ fn model_with(others: [Text]) -> Text {
 fn model_debts(lists: Lists, best: [List<Int?>], name: Text) -> List<(Parcel, Text)> {
   var debts = List<(Parcel, Text)>()
   for at, parcel in lists.parcels {
-    [senders] = model.answers(lists, best, at) else continue
+    [senders] = model.choices(lists, best, at) else continue
     if not senders.has(name) or parcel.already_thanked.has(name) { continue }
 
     others = Set.of(parcel.card + senders).keys().filter(other => other != name)
@@ -30,7 +30,7 @@ fn model_debts(lists: Lists, best: [List<Int?>], name: Text) -> List<(Parcel, Te
 
 fn model_expects_more(lists: Lists, best: [List<Int?>], name: Text, wait: Int) -> Bool {
   for at in 0..lists.parcels.size {
-    choices = model.answers(lists, best, at)
+    choices = model.choices(lists, best, at)
     if choices.size > 1 and choices.any(names => names.has(name)) { return true }
   }
 
@@ -83,7 +83,7 @@ test "thanks are to be checked just if some best explanation lacks that sender" 
   var expected = List<Text>()
   for name in model.everyone.sorted() {
     for at, parcel in lists.parcels {
-      is_certain = model.answers(lists, best, at).all(names => names.has(name))
+      is_certain = model.choices(lists, best, at).all(names => names.has(name))
       if parcel.already_thanked.has(name) and not is_certain {
         expected.push_unique(name)
         expected.push("  {printed.label(parcel)}")

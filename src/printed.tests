@@ -154,7 +154,7 @@ pub fn Report.answered(self, lists: Lists, truth: [Int?]) -> List<Parcel> {
   for (guest, asked) in @round(lists.parcels) {
     var noes = List<Int>()
     for at in asked {
-      [senders] = model.answers(lists, [truth], at) else panic("one explanation gives one answer")
+      [senders] = model.choices(lists, [truth], at) else panic("one explanation gives one answer")
       if senders.has(guest) {
         parcels[at] = @with_yes(lists, parcels[at], guest, senders)
       } else {

@@ -21,7 +21,7 @@ type Answer { yeses: List<Yes>, has_noes: Bool }
 
 // A guest with many gifts has too many answers to weigh them all. Where more than this many have
 // the same number of yeses, only their earlier yeses are weighed, which may understate the gain.
-const max_combinations = 5000
+const default_max_answers = 5000
 
 // How much is known. The greater one has more gifts to thank for, or else fewer open pairings.
 type Progress = (Int, Int)
@@ -247,7 +247,7 @@ fn Situation.in_order_to_try(self, answers: [Answer]) -> List<Answer> {
 
 // Returns the open parcels that have the guest in a choice. Even if they're in all of its choices,
 // they can say who else sent it.
-fn parcels_to_ask_about(lists: Lists, findings: Findings, guest: Text) -> List<Int> {
+fn parcels_with_guest_in_any_choice(lists: Lists, findings: Findings, guest: Text) -> List<Int> {
   is_theirs = lists.promises.map(promise => promise.senders.has(guest))
   var parcels = List<Int>()
   for at, possible in findings.leeway.possible {
@@ -271,7 +271,7 @@ fn Situation.candidate(self, guest: Text) -> Candidate? {
       and every at in candidate.parcels { @has_each_yes(candidate.yeses, guest, at) }
   }
 
-  parcels = parcels_to_ask_about(@lists, @findings, guest)
+  parcels = parcels_with_guest_in_any_choice(@lists, @findings, guest)
   if parcels.is_empty() { return none }
 
   var yeses = List<Yes>()
@@ -415,7 +415,7 @@ fn Situation.question(self) -> Question? {
 pub fn most_useful(
   lists: Lists,
   findings: Findings,
-  max_answers: Int = max_combinations,
+  max_answers: Int = default_max_answers,
 ) -> Question? {
   Situation(lists, findings, max_answers).question()
 }

@@ -42,7 +42,7 @@ test "it allows for a yes to a promise that a card has taken" {
   lists = Lists(parcels, promises)
   findings = deduction.deduce(lists)
   expect findings.leeway.possible[2] == [1]
-  expect Situation(lists, findings, max_combinations)
+  expect Situation(lists, findings, default_max_answers)
     .yeses_to("Di", 2)
     .has(Yes { parcel: 2, promise: 0 })
   expect question_for(lists) == Question { guest: "Di", parcels: [0, 2], least_gain: 1 }
@@ -52,10 +52,10 @@ fn model_progress(lists: Lists) -> (Int, Int) {
   best = model.best_explanations(lists)
   var thanked = 0, open_pairings = 0
   for at in 0..lists.parcels.size {
-    answers = model.answers(lists, best, at)
-    if answers.size > 1 {
+    choices = model.choices(lists, best, at)
+    if choices.size > 1 {
       open_pairings += Set.of(best.filter_map(explanation => explanation[at])).size
-    } else if answers != [[]] {
+    } else if choices != [[]] {
       thanked += 1
     }
   }
@@ -66,8 +66,8 @@ fn model_progress(lists: Lists) -> (Int, Int) {
 // Returns the parcels that have a choice of senders, with the guest in at least one.
 fn model_doubts(lists: Lists, best: [List<Int?>], guest: Text) -> List<Int> {
   List.filled_by(lists.parcels.size, at => at).filter(at => {
-    answers = model.answers(lists, best, at)
-    answers.size > 1 and answers.any(names => names.has(guest))
+    choices = model.choices(lists, best, at)
+    choices.size > 1 and choices.any(names => names.has(guest))
   })
 }
 
@@ -77,7 +77,7 @@ fn reply(lists: Lists, truth: [Int?], guest: Text, asked: [Int]) -> List<Parcel>
   companions = Set.of(theirs.flat_map(promise => copy promise.senders)).keys()
   var parcels = copy lists.parcels, noes = List<Int>()
   for at in asked {
-    [senders] = model.answers(lists, [truth], at) else panic("one explanation gives one answer")
+    [senders] = model.choices(lists, [truth], at) else panic("one explanation gives one answer")
     if senders.has(guest) {
       for name in senders { parcels[at].card.push_unique(name) }
       parcels[at].not_from.append(companions.filter(name => not parcels[at].card.has(name)))
@@ -177,7 +177,7 @@ test "asking and asking again closes every parcel, and names nobody wrongly" (
   for at, verdict in deduction.deduce(lists).verdicts {
     expect verdict is not :open
     if deduction.thanks(lists.parcels[at], lists.promises, verdict) is some(names) {
-      expect [names.sorted()] == model.answers(start, [truth], at)
+      expect [names.sorted()] == model.choices(start, [truth], at)
     }
   }
 }

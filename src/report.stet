@@ -69,15 +69,15 @@ fn debt_lines(lists: Lists, debts: [Debt]) -> List<Text> {
 
 fn guest_sections(lists: Lists, guests: ByGuest) -> List<Text?> {
   now = debt_lines(lists, guests.thank_now)
-  slips = guests.to_check.map(slip => (copy slip.name, label(lists.parcels[slip.at])))
+  doubtful = guests.to_check.map(thanks => (copy thanks.name, label(lists.parcels[thanks.at])))
   [
     section("Thank now", if now.is_empty() { ["Nobody for now."] } else { now }),
     section("Wait to thank", debt_lines(lists, guests.thank_later)),
-    section("Check these thanks", lines_by_person(slips)),
+    section("Check these thanks", lines_by_person(doubtful)),
   ]
 }
 
-fn possible_senders(lists: Lists, findings: Findings, at: Int) -> List<Text> {
+fn choices_in_words(lists: Lists, findings: Findings, at: Int) -> List<Text> {
   choices = deduction.choices(lists, findings.leeway, at)
   Set.of(choices.map(names => if names.is_empty() { "someone else" } else { in_words(names) }))
     .keys()
@@ -86,7 +86,7 @@ fn possible_senders(lists: Lists, findings: Findings, at: Int) -> List<Text> {
 fn unsettled_line(lists: Lists, findings: Findings, at: Int) -> Text {
   parcel = label(lists.parcels[at])
   if findings.verdicts[at] is :mystery { return "{parcel}: no promise is left that fits it" }
-  "{parcel}: {possible_senders(lists, findings, at).join("; or ")}"
+  "{parcel}: {choices_in_words(lists, findings, at).join("; or ")}"
 }
 
 fn shortfall_lines(shortfall: Shortfall, promises: [Promise]) -> List<Text> {
@@ -142,7 +142,8 @@ fn question_lines(lists: Lists, asked: Question) -> List<Text> {
 
 fn round_lines(lists: Lists, findings: Findings, guests: [Text]) -> List<Text> {
   var lines = guests.flat_map(guest => {
-    asking_lines(lists, guest, round.parcels_to_ask_about(lists, findings, guest))
+    parcels = round.parcels_with_guest_in_only_some_choices(lists, findings, guest)
+    asking_lines(lists, guest, parcels)
   })
 
   lines.append(lines_for_a_yes(lists, guests))

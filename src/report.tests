@@ -7,10 +7,10 @@ test "every parcel is reported once, with the senders that the model allows" (se
   best = model.best_explanations(lists)
   report = Report.of(lists)
   for at, parcel in lists.parcels {
-    answers = model.answers(lists, best, at)
+    choices = model.choices(lists, best, at)
     [entry] = report.entries(parcel) else panic("a parcel has one line")
-    expect entry.is_thanked == (answers.size == 1 and answers != [[]])
-    expect entry.choices == answers.sorted()
+    expect entry.is_thanked == (choices.size == 1 and choices != [[]])
+    expect entry.choices == choices.sorted()
   }
 }
 

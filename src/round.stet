@@ -214,7 +214,11 @@ pub fn guests_to_ask(lists: Lists, leeway: Leeway) -> List<Text> {
 }
 
 // Returns the parcels that the guest may or may not have sent.
-pub fn parcels_to_ask_about(lists: Lists, findings: Findings, guest: Text) -> List<Int> {
+pub fn parcels_with_guest_in_only_some_choices(
+  lists: Lists,
+  findings: Findings,
+  guest: Text,
+) -> List<Int> {
   leeway = findings.leeway
   is_theirs = lists.promises.map(promise => promise.senders.has(guest))
   var parcels = List<Int>()

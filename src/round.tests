@@ -11,7 +11,7 @@ fn tells_all_apart(guests: [Text], choices: [List<Text>]) -> Bool {
 
 fn model_round(lists: Lists) -> List<(Text, List<Int>)> {
   best = model.best_explanations(lists)
-  choices = List.filled_by(lists.parcels.size, at => model.answers(lists, best, at))
+  choices = List.filled_by(lists.parcels.size, at => model.choices(lists, best, at))
   var questions = List<(Text, List<Int>)>()
   for name in model.everyone.sorted() {
     parcels = List.filled_by(choices.size, at => at).filter(at => {

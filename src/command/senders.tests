@@ -78,7 +78,7 @@ test "each parcel has one line, with every possible sender, and a deduced one sa
     report = report_on(shower, seed)
     best = model.best_explanations(shower)
     for at, parcel in shower.parcels {
-      choices = model.answers(shower, best, at).sorted()
+      choices = model.choices(shower, best, at).sorted()
       is_thanked = choices.size == 1 and choices != [[]]
       is_deduced = is_thanked and choices[0] != parcel.card.sorted()
       expect report.entries(parcel) == [Entry { is_thanked, is_deduced, choices }]
