@@ -57,6 +57,11 @@ pub fn Lists.new(
   Lists { parcels, promises, guests, slack }
 }
 
+// Returns how many promises the guest shares in.
+pub fn Lists.gift_count(self, guest: Text) -> Int {
+  @promises.count(promise => promise.senders.has(guest))
+}
+
 // Returns the names of both lists, each of them once.
 pub fn each_once(first: [Text], second: [Text]) -> List<Text> {
   claim every name: Text {

@@ -4,6 +4,7 @@
 // again. A question is as good as its least helpful answer.
 import ./deduction { Findings }
 import ./gifts { Lists }
+import ./instructions
 import ./matching { Puzzle }
 
 pub data Question {
@@ -165,20 +166,6 @@ fn Situation.with_one_more(self, combinations: [List<Yes>], yeses: [Yes]) -> Lis
   longer
 }
 
-fn gift_count(lists: Lists, guest: Text) -> Int {
-  lists.promises.count(promise => promise.senders.has(guest))
-}
-
-pub fn is_in_a_group(lists: Lists, guest: Text) -> Bool {
-  lists.promises.any(promise => promise.senders.size > 1 and promise.senders.has(guest))
-}
-
-// A yes uses up a guest's only promise, unless it's a group's and they sent this without the group.
-// If a promise may be left, their noes have to be written too.
-pub fn needs_each_no(lists: Lists, guest: Text) -> Bool {
-  gift_count(lists, guest) > 1 or is_in_a_group(lists, guest)
-}
-
 // "None of them" is an answer, and so is each yes by itself.
 spec fn has_short_answers(answers: [Answer], yeses: [Yes]) -> Bool {
   (any answer in answers { answer.yeses.is_empty() and answer.has_noes }) and every yes in yeses {
@@ -189,9 +176,9 @@ spec fn has_short_answers(answers: [Answer], yeses: [Yes]) -> Bool {
 fn Situation.answers_from(self, guest: Text, yeses: [Yes]) -> List<Answer> {
   claim has_short_answers(result, yeses)
 
-  var answers = List<Answer>(), has_noes = needs_each_no(@lists, guest)
+  var answers = List<Answer>(), has_noes = instructions.needs_each_no(@lists, guest)
   var longest = yeses.map(yes => List.filled(1, yes))
-  for _ in 1..gift_count(@lists, guest) {
+  for _ in 1..@lists.gift_count(guest) {
     invariant every yes in yeses {
       longest.has([yes]) or any answer in answers { answer.yeses == [yes] }
     }

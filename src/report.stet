@@ -1,6 +1,7 @@
 // Puts the findings into words.
 import ./deduction { Findings }
 import ./gifts { Lists, Mailing, Parcel, Promise }
+import ./instructions
 import ./missing { Patience, Shortfall }
 import ./outline { Outline, Thanks }
 import ./owed { ByGuest, Debt }
@@ -106,18 +107,6 @@ fn asking_lines(lists: Lists, guest: Text, parcels: [Int]) -> List<Text> {
   lines
 }
 
-// One member's name under "from" may stand for a whole group, unless the others are ruled out.
-fn lines_for_a_yes(lists: Lists, guests: [Text]) -> List<Text> {
-  var lines: List<Text> = ["For a yes, put all of that parcel's senders in its \"from\" column."]
-  if guests.any(guest => question.is_in_a_group(lists, guest)) {
-    lines.push(
-      "If anyone in a group with the guest didn't share in it, put them in its \"not from\" column."
-    )
-  }
-
-  lines
-}
-
 fn question_lines(lists: Lists, asked: Question) -> List<Text> {
   guest = asked.guest
   var lines = asking_lines(lists, guest, asked.parcels)
@@ -127,30 +116,16 @@ fn question_lines(lists: Lists, asked: Question) -> List<Text> {
     lines.push("Any answer that fits the lists adds at least {gain} to the thank-you list.")
   }
 
-  lines.append(lines_for_a_yes(lists, [guest]))
-  lines.push(
-    if asked.parcels.size == 1 {
-      "For a no, put {guest} in its \"not from\" column."
-    } else if question.needs_each_no(lists, guest) {
-      "For each no, put {guest} in that parcel's \"not from\" column."
-    } else {
-      "For none of them, put {guest} in the \"not from\" column of each."
-    }
-  )
-  lines
+  lines + instructions.for_one_guest(lists, guest, asked.parcels.size)
 }
 
 fn round_lines(lists: Lists, findings: Findings, guests: [Text]) -> List<Text> {
-  var lines = guests.flat_map(guest => {
+  lines = guests.flat_map(guest => {
     parcels = round.parcels_with_guest_in_only_some_choices(lists, findings, guest)
     asking_lines(lists, guest, parcels)
   })
 
-  lines.append(lines_for_a_yes(lists, guests))
-  lines.push(
-    "For a no, put the guest in its \"not from\" column, unless they said yes to their only gift."
-  )
-  lines
+  lines + instructions.for_a_round(lists, guests)
 }
 
 // With no parcel open, it's time to chase a lost gift, and after that a parcel's unknown sender.
