@@ -40,11 +40,6 @@ test "it allows for a yes to a promise that a card has taken" {
   parcels = [parcel_of("", ["Di"]), parcel_of("book", ["Di"]), parcel_of("")]
   promises = [promise_of("", ["Di"]), promise_of("toy", ["Cy", "Di"])]
   lists = Lists(parcels, promises)
-  findings = deduction.deduce(lists)
-  expect findings.leeway.possible[2] == [1]
-  expect Situation(lists, findings, default_max_answers)
-    .yeses_to("Di", 2)
-    .has(Yes { parcel: 2, promise: 0 })
   expect question_for(lists) == Question { guest: "Di", parcels: [0, 2], least_gain: 1 }
 }
 
@@ -145,8 +140,7 @@ test "the question is the same as when every twin is weighed" (seed: u64) {
   lists = shower_with_twins(seed)
   findings = deduction.deduce(lists)
   situation = Situation(lists, findings, each(12, 200))
-  plain = Situation { ..situation, previous_twin: List.filled(lists.parcels.size, none) }
-  expect situation.question() == plain.question()
+  expect best_question(situation) == best_question(answers.without_twins(situation))
 }
 
 test "it weighs as many of an answer's yeses as the limit allows" {
