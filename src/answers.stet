@@ -27,6 +27,7 @@ pub type Situation {
 
 pub data Candidate {
   guest: Text,
+  shares_in: List<Bool>,  // For each promise, whether the guest is one of its senders.
   parcels: List<Int>,
   yeses: ProofOnly<List<Yes>>,
   answers: List<Answer>,
@@ -170,11 +171,10 @@ fn Situation.in_order_to_try(self, answers: [Answer]) -> List<Answer> {
 
 // Returns the open parcels that have the guest in a choice. Even if they're in all of its choices,
 // they can say who else sent it.
-fn parcels_with_guest_in_any_choice(lists: Lists, findings: Findings, guest: Text) -> List<Int> {
-  is_theirs = lists.promises.map(promise => promise.senders.has(guest))
+fn parcels_with_guest_in_any_choice(findings: Findings, shares_in: [Bool]) -> List<Int> {
   var parcels = List<Int>()
   for at, possible in findings.leeway.possible {
-    if findings.verdicts[at] is :open and possible.any(promise => is_theirs[promise]) {
+    if findings.verdicts[at] is :open and possible.any(promise => shares_in[promise]) {
       parcels.push(at)
     }
   }
@@ -194,11 +194,18 @@ pub fn Situation.candidate(self, guest: Text) -> Candidate? {
       and every at in candidate.parcels { @has_each_yes(candidate.yeses, guest, at) }
   }
 
-  parcels = parcels_with_guest_in_any_choice(@lists, @findings, guest)
+  shares_in = @lists.promises.map(promise => promise.senders.has(guest))
+  parcels = parcels_with_guest_in_any_choice(@findings, shares_in)
   if parcels.is_empty() { return none }
 
   var yeses = List<Yes>()
   for at in parcels { yeses.append(@yeses_to(guest, at)) }
   answers = @answers_from(guest, yeses).filter(answer => @skips_no_twin(answer))
-  Candidate { guest, parcels, yeses: proof_only(yeses), answers: @in_order_to_try(answers) }
+  Candidate {
+    guest,
+    shares_in,
+    parcels,
+    yeses: proof_only(yeses),
+    answers: @in_order_to_try(answers),
+  }
 }
