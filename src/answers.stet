@@ -3,6 +3,7 @@ import ./deduction { Findings }
 import ./gifts { Lists }
 import ./instructions
 import ./matching { Puzzle }
+import ./trial_order
 import ./twins
 
 // The parcel is from the senders of this promise.
@@ -148,27 +149,6 @@ fn Situation.skips_no_twin(self, answer: Answer) -> Bool {
   })
 }
 
-// One poor answer puts a guest out of the running, so the likeliest go last, where they're tried
-// first. Those tend to be about the parcels with the fewest choices, or with the most. Fewer yeses
-// help less, but may not fit the lists at all, so answers of each length take turns.
-fn Situation.in_order_to_try(self, answers: [Answer]) -> List<Answer> {
-  claim every answer in answers { result.has(answer) }
-
-  possible = @findings.leeway.possible
-  by_choices = answers.sorted_by(each => each.yeses.sum(yes => possible[yes.parcel].size))
-  var totals = Map<Int, Int>(), counts = Map<Int, Int>(), turns = List<(Int, Answer)>()
-  for answer in answers { totals.increment(answer.yeses.size) }
-  for done, answer in by_choices {
-    invariant turns.size == done and every at in 0..done { turns[at].1 == by_choices[at] }
-
-    length = answer.yeses.size
-    counts.increment(length)
-    turns.push((min(counts[length] - 1, totals[length] - counts[length]), answer))
-  }
-
-  turns.sorted_by(turn => turn.0).reversed().map(turn => copy turn.1)
-}
-
 // Returns the open parcels that have the guest in a choice. Even if they're in all of its choices,
 // they can say who else sent it.
 fn parcels_with_guest_in_any_choice(findings: Findings, shares_in: [Bool]) -> List<Int> {
@@ -206,6 +186,6 @@ pub fn Situation.candidate(self, guest: Text) -> Candidate? {
     shares_in,
     parcels,
     yeses: proof_only(yeses),
-    answers: @in_order_to_try(answers),
+    answers: trial_order.likely_worst_first(answers, @findings.leeway.possible),
   }
 }

@@ -13,9 +13,8 @@ pub data Question {
   least_gain: Int,  // Any answer that fits the lists adds this many gifts to the thank-you list.
 }
 
-// A candidate's answers are tried from the last. `worst` is the most that one has left so far, so
-// it can only rise.
-type Trial { untried_count: Size, worst: Remaining }
+// `worst` is the most that any of a candidate's answers has left so far, so it can only rise.
+type Trial { tried_count: Size, worst: Remaining }
 
 const nothing_left = Remaining { unsettled_count: 0, open_pairings: 0 }
 
@@ -56,29 +55,21 @@ fn winner(situation: Situation, candidates: [Candidate]) -> (Int, Remaining)? {
     }
   }
 
-  var trials =
-    candidates.map(each => Trial { untried_count: each.answers.size, worst: nothing_left })
+  var trials = List.filled(candidates.size, Trial { tried_count: 0, worst: nothing_left })
 
   // Only the leader's answers are tried. Once it has none left, nobody can overtake it.
   loop {
     invariant trials.size == candidates.size and every at, trial in trials {
       candidate = candidates[at]
-      trial.untried_count <= candidate.answers.size
-        and leave_at_most(
-          situation,
-          candidate,
-          candidate.answers[trial.untried_count..],
-          trial.worst,
-        )
+      trial.tried_count <= candidate.answers.size
+        and leave_at_most(situation, candidate, candidate.answers[..trial.tried_count], trial.worst)
         and may_leave(situation, candidate, trial.worst)
     }
 
     at = try trials.find_min_by(trial => trial.worst)
     edit leader = trials[at]
-    if leader.untried_count == 0 { return (at, leader.worst) }
-
-    leader.untried_count -= 1
-    answer = candidates[at].answers[leader.untried_count]
+    answer = candidates[at].answers.get(leader.tried_count) else return (at, leader.worst)
+    leader.tried_count += 1
     remaining = remaining_after(situation, candidates[at], answer) else continue
     if remaining > leader.worst { leader.worst = remaining }
   }
