@@ -104,6 +104,28 @@ fn Situation.with_one_more(self, combinations: [List<Yes>], yeses: [Yes]) -> Lis
   longer
 }
 
+// The ways in which a guest could give yeses together. Where there are too many to go on, the
+// longest are cut short. Each of those stands for all that begin with it, and so says no to
+// nothing.
+type Combinations { whole: List<List<Yes>>, cut_short: List<List<Yes>> }
+
+fn Situation.combinations(self, yeses: [Yes], gift_count: Int) -> Combinations {
+  claim every yes in yeses { result.whole.has([yes]) or result.cut_short.has([yes]) }
+
+  var shorter = List<List<Yes>>(), longest = yeses.map(yes => List.filled(1, yes))
+  for _ in 1..gift_count {
+    invariant every yes in yeses { shorter.has([yes]) or longest.has([yes]) }
+
+    longer = @with_one_more(longest, yeses)
+      else return Combinations { whole: shorter, cut_short: longest }
+    if longer.is_empty() { break }
+    shorter.append(longest)
+    longest = longer
+  }
+
+  Combinations { whole: shorter + longest, cut_short: [] }
+}
+
 // "None of them" is an answer, and so is each yes by itself.
 spec fn has_short_answers(answers: [Answer], yeses: [Yes]) -> Bool {
   (any answer in answers { answer.yeses.is_empty() and answer.has_noes }) and every yes in yeses {
@@ -114,26 +136,11 @@ spec fn has_short_answers(answers: [Answer], yeses: [Yes]) -> Bool {
 fn Situation.answers_from(self, guest: Text, yeses: [Yes]) -> List<Answer> {
   claim has_short_answers(result, yeses)
 
-  var answers = List<Answer>(), has_noes = instructions.needs_each_no(@lists, guest)
-  var longest = yeses.map(yes => List.filled(1, yes))
-  for _ in 1..@lists.gift_count(guest) {
-    invariant every yes in yeses {
-      longest.has([yes]) or any answer in answers { answer.yeses == [yes] }
-    }
-
-    longer = @with_one_more(longest, yeses) else {
-      has_noes = false  // The longest now stand for all the answers that begin with them.
-      break
-    }
-
-    if longer.is_empty() { break }
-    answers.append(longest.map(each => Answer { yeses: each, has_noes: true }))
-    longest = longer
-  }
-
-  answers.append(longest.map(each => Answer { yeses: each, has_noes }))
-  answers.push(Answer { yeses: [], has_noes: true })
-  answers
+  Combinations { whole, cut_short } = @combinations(yeses, @lists.gift_count(guest))
+  has_noes = instructions.needs_each_no(@lists, guest)
+  whole.map(each => Answer { yeses: each, has_noes })
+    + cut_short.map(each => Answer { yeses: each, has_noes: false })
+    + [Answer { yeses: [], has_noes: true }]
 }
 
 spec fn Situation.has_previous_twin(self, at: Int) -> Bool {
