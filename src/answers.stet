@@ -4,7 +4,7 @@ import ./gifts { Lists }
 import ./instructions
 import ./matching { Puzzle }
 import ./trial_order
-import ./twins
+import ./twins { are_twins }
 
 // The parcel is from the senders of this promise.
 pub data Yes { parcel: Int, promise: Int }
@@ -25,13 +25,27 @@ pub type Situation {
   previous_twin: List<Int?>,  // For each parcel, the last earlier one that no clue tells from it.
   max_answers: Int,
 }
+  claim every at, previous in @previous_twin {
+    if previous is some(twin) {
+      0 <= twin < at
+        and are_twins(@lists, twin, at)
+        and are_found_alike(@findings, @credible, twin, at)
+    }
+  }
 
 pub data Candidate {
   guest: Text,
   shares_in: List<Bool>,  // For each promise, whether the guest is one of its senders.
   parcels: List<Int>,
-  yeses: ProofOnly<List<Yes>>,
   answers: List<Answer>,
+}
+
+// The search always finds the same for twins, but it isn't proved to. If it ever didn't, each would
+// be weighed for itself.
+fn are_found_alike(findings: Findings, credible: [List<Int>], one: Int, other: Int) -> Bool {
+  (findings.verdicts.get(one) == :open) == (findings.verdicts.get(other) == :open)
+    and findings.leeway.possible.get(one) == findings.leeway.possible.get(other)
+    and credible.get(one) == credible.get(other)
 }
 
 // A card only takes a promise ahead of another parcel until a guest says that one is theirs too. So
@@ -44,7 +58,12 @@ pub fn Situation.new(lists: Lists, findings: Findings, max_answers: Int) -> Situ
   }
 
   credible = puzzle.leeway(puzzle.best_matching(findings.explanation)).possible
-  previous_twin = twins.previous_twins(lists, puzzle.options)
+  previous = twins.previous_twins(lists, puzzle.options)
+  previous_twin = List.filled_by(previous.size, at => {
+    twin = try previous[at]
+    if are_found_alike(findings, credible, twin, at) { some(twin) } else { none }
+  })
+
   Situation { lists, findings, options: puzzle.options, credible, previous_twin, max_answers }
 }
 
@@ -126,25 +145,21 @@ fn Situation.combinations(self, yeses: [Yes], gift_count: Int) -> Combinations {
   Combinations { whole: shorter + longest, cut_short: [] }
 }
 
-// "None of them" is an answer, and so is each yes by itself.
-spec fn has_short_answers(answers: [Answer], yeses: [Yes]) -> Bool {
-  (any answer in answers { answer.yeses.is_empty() and answer.has_noes }) and every yes in yeses {
-    any answer in answers { answer.yeses == [yes] }
-  }
+spec fn has_none_of_them(answers: [Answer]) -> Bool {
+  any answer in answers { answer.yeses.is_empty() and answer.has_noes }
 }
 
 fn Situation.answers_from(self, guest: Text, yeses: [Yes]) -> List<Answer> {
-  claim has_short_answers(result, yeses)
+  // "None of them" is an answer, and so is each yes by itself.
+  claim has_none_of_them(result) and every yes in yeses {
+    any answer in result { answer.yeses == [yes] }
+  }
 
   Combinations { whole, cut_short } = @combinations(yeses, @lists.gift_count(guest))
   has_noes = instructions.needs_each_no(@lists, guest)
   whole.map(each => Answer { yeses: each, has_noes })
     + cut_short.map(each => Answer { yeses: each, has_noes: false })
     + [Answer { yeses: [], has_noes: true }]
-}
-
-spec fn Situation.has_previous_twin(self, at: Int) -> Bool {
-  @previous_twin.get(at) is some(some(_))
 }
 
 // Swapping two twins doesn't change what an answer settles, so it's enough to weigh the answers
@@ -159,6 +174,13 @@ fn Situation.skips_no_twin(self, answer: Answer) -> Bool {
 // Returns the open parcels that have the guest in a choice. Even if they're in all of its choices,
 // they can say who else sent it.
 fn parcels_with_guest_in_any_choice(findings: Findings, shares_in: [Bool]) -> List<Int> {
+  claim every at: Int {
+    result.has(at)
+      == (findings.verdicts.get(at) == :open
+        and findings.leeway.possible.get(at) is some(possible)
+        and any promise in possible { shares_in.get(promise) == true })
+  }
+
   var parcels = List<Int>()
   for at, possible in findings.leeway.possible {
     if findings.verdicts[at] is :open and possible.any(promise => shares_in[promise]) {
@@ -169,16 +191,54 @@ fn parcels_with_guest_in_any_choice(findings: Findings, shares_in: [Bool]) -> Li
   parcels
 }
 
+// One of the answers is just these senders' yes, for this parcel or for an earlier twin of it.
+spec fn Situation.weighs_yes(self, answers: [Answer], at: Int, senders: [Text]) -> Bool {
+  any answer in answers {
+    answer.yeses is [yes]
+      and @senders_of(yes.promise) == senders
+      and (yes.parcel == at or (yes.parcel < at and are_twins(@lists, yes.parcel, at)))
+  }
+}
+
+// That holds for each set of people that the guest could have sent the parcel with.
+spec fn Situation.weighs_each_yes(self, answers: [Answer], guest: Text, at: Int) -> Bool {
+  every promise in @credible.get(at) else [] {
+    if @senders_of(promise).has(guest) { @weighs_yes(answers, at, @senders_of(promise)) }
+  }
+}
+
+// Follows the twins back to the earliest, whose yeses are weighed themselves.
+proof fn a_twin_is_weighed_as_the_earliest(
+  situation: Situation,
+  guest: Text,
+  parcels: [Int],
+  answers: [Answer],
+  at: Int,
+) {
+  require parcels.has(at), at >= 0
+  require every each in parcels {
+    if situation.previous_twin.get(each) is some(some(twin)) {
+      parcels.has(twin)
+    } else {
+      situation.weighs_each_yes(answers, guest, each)
+    }
+  }
+
+  decreases at
+  claim situation.weighs_each_yes(answers, guest, at)
+
+  if situation.previous_twin.get(at) is some(some(twin)) {
+    a_twin_is_weighed_as_the_earliest(situation, guest, parcels, answers, twin)
+  }
+}
+
 // Returns none if there's nothing to ask the guest about.
 pub fn Situation.candidate(self, guest: Text) -> Candidate? {
-  // No yes is overlooked, though one for a twin is weighed as that of the earliest.
+  // No yes is overlooked, and nor is "none of them".
   claim if result is some(candidate) {
     candidate.guest == guest
-      and has_short_answers(
-        candidate.answers,
-        candidate.yeses.filter(yes => not @has_previous_twin(yes.parcel)),
-      )
-      and every at in candidate.parcels { @has_each_yes(candidate.yeses, guest, at) }
+      and has_none_of_them(candidate.answers)
+      and every at in candidate.parcels { @weighs_each_yes(candidate.answers, guest, at) }
   }
 
   shares_in = @lists.promises.map(promise => promise.senders.has(guest))
@@ -187,12 +247,26 @@ pub fn Situation.candidate(self, guest: Text) -> Candidate? {
 
   var yeses = List<Yes>()
   for at in parcels { yeses.append(@yeses_to(guest, at)) }
-  answers = @answers_from(guest, yeses).filter(answer => @skips_no_twin(answer))
-  Candidate {
-    guest,
-    shares_in,
-    parcels,
-    yeses: proof_only(yeses),
-    answers: trial_order.likely_worst_first(answers, @findings.leeway.possible),
+  needed = @answers_from(guest, yeses).filter(answer => @skips_no_twin(answer))
+  answers = trial_order.likely_worst_first(needed, @findings.leeway.possible)
+  prove every at in parcels {
+    if @previous_twin.get(at) is some(some(twin)) { parcels.has(twin) }
   }
+
+  prove every at in parcels { @has_each_yes(yeses, guest, at) }
+  prove every yes in yeses {
+    if @previous_twin.get(yes.parcel) is not some(some(_)) {
+      any answer in answers { answer.yeses == [yes] }
+    }
+  }
+
+  prove every at in parcels {
+    if @previous_twin.get(at) is not some(some(_)) { @weighs_each_yes(answers, guest, at) }
+  }
+
+  prove every at in parcels { @weighs_each_yes(answers, guest, at) } by {
+    a_twin_is_weighed_as_the_earliest(self, guest, parcels, answers, at)
+  }
+
+  Candidate { guest, shares_in, parcels, answers }
 }

@@ -1,3 +1,4 @@
+import ./model
 import ./samples { parcel_of, promise_of }
 
 // Returns the situation with every parcel weighed for itself.
@@ -15,4 +16,12 @@ test "a guest may say yes to a promise that a card has taken" {
   expect Situation(lists, findings, default_max_answers)
     .yeses_to("Di", 2)
     .has(Yes { parcel: 2, promise: 0 })
+}
+
+// The claims would hold if no twin ever stood for another, but the question would be slow.
+test "the search finds the same for every two twins" (seed: u64) {
+  lists = model.shower_with_twins(seed)
+  findings = deduction.deduce(lists)
+  expect Situation(lists, findings, default_max_answers).previous_twin
+    == twins.previous_twins(lists, lists.options())
 }

@@ -124,6 +124,15 @@ pub fn crowded_shower(seed: u64) -> Lists {
   Lists(parcels, promises)
 }
 
+// Its parcels are drawn from a few, so most have twins. It's too large for the model.
+pub fn shower_with_twins(seed: u64) -> Lists {
+  (one, other) = (crowded_shower(seed), true_story(seed).lists)
+  kinds = one.parcels + other.parcels.first_items(2)
+  var rng = random.new(seed)
+  parcels = List.filled_by(2 + rng.below(7), _ => kinds[rng.below(kinds.size)])
+  Lists(parcels, one.promises + other.promises.first_items(3), other.slack)
+}
+
 // Anyone may have been thanked for any parcel, rightly or not.
 pub fn partly_thanked(shower: Lists, seed: u64) -> Lists {
   var rng = random.new(seed +% 1), parcels = copy shower.parcels

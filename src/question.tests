@@ -1,4 +1,3 @@
-import random
 import ./gifts { Parcel }
 import ./model
 import ./samples { parcel_of, promise_of }
@@ -127,17 +126,8 @@ test "the gain is still met when there are too many answers to weigh" (seed: u64
   }
 }
 
-// Its parcels are drawn from a few, so most have twins. It's too large for the model.
-fn shower_with_twins(seed: u64) -> Lists {
-  (one, other) = (model.crowded_shower(seed), model.true_story(seed).lists)
-  kinds = one.parcels + other.parcels.first_items(2)
-  var rng = random.new(seed)
-  parcels = List.filled_by(2 + rng.below(7), _ => kinds[rng.below(kinds.size)])
-  Lists(parcels, one.promises + other.promises.first_items(3), other.slack)
-}
-
 test "the question is the same as when every twin is weighed" (seed: u64) {
-  lists = shower_with_twins(seed)
+  lists = model.shower_with_twins(seed)
   findings = deduction.deduce(lists)
   situation = Situation(lists, findings, each(12, 200))
   expect best_question(situation) == best_question(answers.without_twins(situation))
