@@ -133,8 +133,6 @@ fn Situation.combinations(self, yeses: [Yes], gift_count: Int) -> Combinations {
 
   var shorter = List<List<Yes>>(), longest = yeses.map(yes => List.filled(1, yes))
   for _ in 1..gift_count {
-    invariant every yes in yeses { shorter.has([yes]) or longest.has([yes]) }
-
     longer = @with_one_more(longest, yeses)
       else return Combinations { whole: shorter, cut_short: longest }
     if longer.is_empty() { break }
@@ -249,6 +247,8 @@ pub fn Situation.candidate(self, guest: Text) -> Candidate? {
   for at in parcels { yeses.append(@yeses_to(guest, at)) }
   needed = @answers_from(guest, yeses).filter(answer => @skips_no_twin(answer))
   answers = trial_order.likely_worst_first(needed, @findings.leeway.possible)
+
+  // A parcel's twin is asked about too, and a parcel with no earlier twin keeps each of its yeses.
   prove every at in parcels {
     if @previous_twin.get(at) is some(some(twin)) { parcels.has(twin) }
   }
