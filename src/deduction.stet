@@ -1,9 +1,7 @@
 // Decides, for each parcel, whether its senders are known.
 import ./cover
 import ./doubt
-import ./explanations {
-  has_every_sender, is_best, is_certain, is_explanation, is_in_doubt, is_puzzle_of,
-}
+import ./explanations { has_every_sender, is_best, is_certain, is_in_doubt, is_puzzle_of }
 import ./gifts { Lists, Parcel, Promise, each_once, is_mailed_too_late }
 import ./matching { Leeway, Puzzle }
 import ./prices
@@ -170,24 +168,23 @@ pub spec fn is_justified(lists: Lists, found: [Int?], at: Int, verdict: Verdict)
 
 // The search isn't proved, so this confirms its answers, and panics at a wrong one.
 pub fn deduce(lists: Lists) -> Findings {
-  claim result.verdicts.size == lists.parcels.size and is_explanation(lists, result.explanation)
+  // The explanation is a best one, and nothing that's in any other is hidden.
+  claim is_best(lists, result.explanation) and hides_nothing(lists, result.leeway)
+
+  // Each parcel has a verdict. Nobody is named on a guess or left out, and no parcel is left open
+  // that elimination can settle.
+  claim result.verdicts.size == lists.parcels.size
   claim every at, verdict in result.verdicts {
-    if verdict is :deduced(index) {
-      is_certain(lists, at, lists.promises[index].senders, cover.pair_count(result.explanation))
-    }
+    is_justified(lists, result.explanation, at, verdict)
   }
 
+  // A card that's thanked alone has everyone in the parcel's choices. That isn't part of
+  // `is_justified`, since the leeway isn't proved to have only what the best explanations do.
   claim every at, verdict in result.verdicts {
     if verdict is :on_card {
       at < result.leeway.possible.size
         and leaves_nobody_out(lists.parcels[at], lists.promises, result.leeway.possible[at])
     }
-  }
-
-  claim is_best(lists, result.explanation) and hides_nothing(lists, result.leeway)
-
-  claim every at, verdict in result.verdicts {
-    is_justified(lists, result.explanation, at, verdict)
   }
 
   // No parcel is paired with a promise that was mailed after it arrived, for certain or possibly.
@@ -210,6 +207,17 @@ pub fn deduce(lists: Lists) -> Findings {
   }
 
   for at, verdict in findings.verdicts {
+    invariant every earlier in 0..at {
+      if findings.verdicts[earlier] is :deduced(index) {
+        is_certain(
+          lists,
+          earlier,
+          lists.promises[index].senders,
+          cover.pair_count(findings.explanation),
+        )
+      }
+    }
+
     :deduced(index) = verdict else continue
     senders = lists.promises[index].senders
     if not confirms_certainty(lists, puzzle.options, findings.explanation, at, senders) {

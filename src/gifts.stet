@@ -152,6 +152,8 @@ fn Lists.names_agree(self, parcel: Parcel, promise: Promise) -> Bool {
 // Returns true if nothing that's known says that the parcel isn't the promised gift.
 pub fn Lists.fits(self, parcel: Parcel, promise: Promise) -> Bool {
   claim result == not @rules_out(parcel, promise)
+
+  // This is stated apart from `rules_out`, so that no change to that list can give it up.
   claim if result { not is_mailed_too_late(promise, parcel) }
 
   dates_agree(parcel, promise, @slack)

@@ -22,10 +22,6 @@ fn agreed_mailing(a: Mailing?, b: Mailing?) -> Mailing? {
   Mailing { first, last }
 }
 
-spec fn is_mailed_no_earlier(joined: Promise, part: Promise) -> Bool {
-  if part.mailed is some(said) { joined.mailed is some(days) and said.first <= days.first }
-}
-
 spec fn allows(promise: Promise, day: Date) -> Bool {
   if promise.mailed is some(days) { days.first <= day <= days.last }
 }
@@ -50,16 +46,13 @@ pub fn join(a: Promise, b: Promise) -> Promise {
     }
   }
 
-  // A parcel that came too early for one member's promise is too early for the group's.
-  claim if succeeds {
-    is_mailed_no_earlier(result, a) and is_mailed_no_earlier(result, b)
-  }
-
-  // Each clue is kept, and none is made up.
+  // Each clue is kept, so a parcel that came too early for one member's promise is too early for
+  // the group's.
   claim if succeeds {
     result.group == a.group and keeps_clues(result, a) and keeps_clues(result, b)
   }
 
+  // No clue is made up.
   claim if succeeds {
     (result.category == a.category or result.category == b.category)
       and (result.shop == a.shop or result.shop == b.shop)
@@ -116,14 +109,8 @@ pub type Gathering {
     }
   }
 
-  // Nobody is in a promise who isn't in a row.
-  claim every promise in @promises {
-    every name in promise.senders {
-      any row in @rows { row.senders.has(name) }
-    }
-  }
-
-  // A group has nobody from any other row, and no clue that could wrongly rule a parcel out.
+  // A promise has nobody from outside its group's rows, and no clue that could wrongly rule a
+  // parcel out.
   claim every promise in @promises {
     adds_nothing(promise, @rows.filter(row => row.group == promise.group))
   }

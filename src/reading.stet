@@ -329,6 +329,12 @@ pub fn Reader.promises(edit self, text: Str) -> List<Promise> {
 
   rows = sheet.read(text, promise_columns)
   gathering = @gather(rows)
+  prove every promise in gathering.promises {
+    every name in promise.senders {
+      any said in gathering.rows { said.senders.has(name) }
+    }
+  }
+
   prove every at, row in rows {
     any promise in gathering.promises { accounts_for(promise, row) }
   } by {
